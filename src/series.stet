@@ -80,3 +80,10 @@ pub fn figures(history: History, allocation: Allocation) -> List<Figure> {
     }
   })
 }
+
+// A month's estimate is more than an Amount can hold.
+pub data TooLarge { month: YearMonth }
+
+pub TooLarge is Shown {
+  fn text(self) -> Text { "the estimate for {@month} is too large to hold" }
+}
