@@ -26,3 +26,12 @@ pub fn months_of(counts: [Counts]) -> List<Activity> {
 pub fn history_of(totals: [Amount], counts: [Counts]) -> History {
   History(surveys_of(totals), months_of(counts))
 }
+
+pub fn is_close(left: [F64], right: [F64], tolerance: F64) -> Bool {
+  if left.size != right.size { return false }
+  for at, value in left {
+    if not ((value - right[at]).abs() <= tolerance) { return false }
+  }
+
+  true
+}
