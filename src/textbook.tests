@@ -1,0 +1,52 @@
+// Chow and Lin's formulas as they're printed, with whole matrices. It's slow, and is only here to
+// check the real code, with which it must share nothing.
+
+pub type Matrix = List<List<F64>>
+
+fn matrix(rows: Size, columns: Size, cell: fn(Int, Int) -> F64) -> Matrix {
+  List.filled_by(rows, i => List.filled_by(columns, j => cell(i, j)))
+}
+
+pub fn column(values: [F64]) -> Matrix { matrix(values.size, 1, (i, _) => values[i]) }
+pub fn values(a: Matrix) -> List<F64> { a.map(row => row[0]) }
+fn transposed(a: Matrix) -> Matrix { matrix(a[0].size, a.size, (i, j) => a[j][i]) }
+
+pub fn times(a: Matrix, b: Matrix) -> Matrix {
+  matrix(a.size, b[0].size, (i, j) => List.filled_by(b.size, k => a[i][k] * b[k][j]).sum())
+}
+
+// Gauss-Jordan elimination of a positive definite matrix. Returns its inverse and log determinant.
+pub fn invert(a: Matrix) -> (Matrix, F64) {
+  n = a.size
+  var rows =
+    matrix(n, 2 * n, (i, j) => if j < n { a[i][j] } else if j - n == i { 1.0 } else { 0.0 })
+  var log_determinant = 0.0
+  for i in 0..n {
+    pivot = rows[i][i]
+    log_determinant += pivot.ln()
+    for j in 0..2 * n { rows[i][j] /= pivot }
+    for other in 0..n {
+      if other == i { continue }
+      factor = rows[other][i]
+      for j in 0..2 * n { rows[other][j] -= factor * rows[i][j] }
+    }
+  }
+
+  (matrix(n, n, (i, j) => rows[i][n + j]), log_determinant)
+}
+
+// C, which adds months up into quarters.
+fn aggregation(quarters: Size, months: Size) -> Matrix {
+  matrix(quarters, months, (quarter, month) => if month / 3 == quarter { 1.0 } else { 0.0 })
+}
+
+// V C', where V is the correlation of the months.
+pub fn cross_covariance(rho: F64, quarters: Size, months: Size) -> Matrix {
+  v = matrix(months, months, (i, j) => rho.powi((i - j).abs()))
+  times(v, transposed(aggregation(quarters, months)))
+}
+
+// C V C'.
+pub fn covariance(rho: F64, quarters: Size) -> Matrix {
+  times(aggregation(quarters, 3 * quarters), cross_covariance(rho, quarters, 3 * quarters))
+}
