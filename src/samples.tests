@@ -1,4 +1,5 @@
 // Short ways for tests to write a history.
+import random
 import ./calendar { month_at, quarter_of }
 import ./history { Activity, Amount, Count, History, Survey }
 
@@ -34,4 +35,19 @@ pub fn is_close(left: [F64], right: [F64], tolerance: F64) -> Bool {
   }
 
   true
+}
+
+// Spending that follows the indicators, apart from a drift that no indicator shows.
+pub fn island(seed: u64, quarters: Size, later: Size) -> History {
+  var rng = random.new(seed), counts = List<Counts>(), spending = List<Int>(), drift = 0
+  for _ in 0..3 * quarters + later {
+    arrivals = 5000 + rng.below(5000)
+    calls = rng.below(20)
+    nights = 4 * arrivals + rng.below(10_000)
+    drift = drift * 9 / 10 + rng.below(200_001) - 100_000
+    counts.push((arrivals, calls, nights))
+    spending.push(1_000_000 + 300 * arrivals + 40_000 * calls + 120 * nights + drift)
+  }
+
+  history_of(List.filled_by(quarters, at => spending[3 * at..3 * at + 3].sum()), counts)
 }

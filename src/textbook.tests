@@ -50,3 +50,24 @@ pub fn cross_covariance(rho: F64, quarters: Size, months: Size) -> Matrix {
 pub fn covariance(rho: F64, quarters: Size) -> Matrix {
   times(aggregation(quarters, 3 * quarters), cross_covariance(rho, quarters, 3 * quarters))
 }
+
+pub data Answer { coefficients: List<F64>, estimates: List<F64>, log_likelihood: F64 }
+
+// x has a row for each month. With X = C x and W = (C V C')^-1, the coefficients are
+// b = (X' W X)^-1 X' W y, and the estimates are x b + V C' W (y - X b).
+pub fn chow_lin(y: [F64], x: Matrix, rho: F64) -> Answer {
+  quarterly = times(aggregation(y.size, x.size), x)
+  (w, log_determinant) = invert(covariance(rho, y.size))
+  weighted = times(transposed(quarterly), w)
+  b = times(invert(times(weighted, quarterly)).0, times(weighted, column(y)))
+  fitted = times(quarterly, b)
+  u = matrix(y.size, 1, (i, _) => y[i] - fitted[i][0])
+  explained = times(x, b)
+  spread = times(cross_covariance(rho, y.size, x.size), times(w, u))
+  variance = times(transposed(u), times(w, u))[0][0] / F64(y.size)
+  Answer {
+    coefficients: values(b),
+    estimates: List.filled_by(x.size, i => explained[i][0] + spread[i][0]),
+    log_likelihood: -F64(y.size) / 2.0 * variance.ln() - log_determinant / 2.0,
+  }
+}
