@@ -4,17 +4,18 @@ import csv
 import io
 import system
 import ./history { Activity, History, Survey }
-import ./proportional
+import ./noise { Rho }
+import ./release { Release }
 import ./report
-import ./series
 
 // Turns quarterly visitor spending into monthly estimates that keep every quarterly total.
 data Options {
   quarters: cli.File,  // CSV with the columns quarter, spending
   months: cli.File,    // CSV with the columns month, air_arrivals, cruise_calls, hotel_nights
+  rho: Rho?,           // fix the month-to-month correlation (0 to 0.999), and don't estimate it
 }
 
-Options is cli.Cli { quarters as "QUARTERS", months as "MONTHS" }
+Options is cli.Cli { quarters as "QUARTERS", months as "MONTHS", rho as "--rho R" }
 
 // The ways that a run can fail. Each one holds the message for the user.
 type Failure = bad_data(Text) | read_failed(Text) | write_failed(Text)
@@ -31,8 +32,8 @@ fn run(options: Options) {
   surveys = read_rows<Survey>(options.quarters)
   months = read_rows<Activity>(options.months)
   history = History(surveys, months) catch e { fail Failure.bad_data("{e}") }
-  allocation = proportional.allocate(history) catch e { fail Failure.bad_data("{e}") }
-  output = report.text(history, series.figures(history, allocation))
+  release = Release(history, options.rho) catch e { fail Failure.bad_data("{e}") }
+  output = report.text(history, release)
   io.with_stdout(add => add(output)) catch e {
     fail Failure.write_failed("the output is incomplete: {e}")
   }

@@ -17,6 +17,10 @@ fn refused(exit_code: u8, message: Str) -> CommandResult {
 
 test "it prints the monthly series and the provisional figures" with scenarios {
   expected = """
+    Method: proportional allocation
+    Switched from Chow-Lin, because it needs at least 5 surveyed quarters.
+    Spending follows hotel nights, or failing those, air arrivals and then cruise calls.
+
     Monthly spending
     Month    Spending  Quarter  Survey total
     2026-01     1,000
@@ -93,5 +97,78 @@ test "a reader that goes away ends the tool with 141" with scenarios {
     process = start_command("q m")
     process.close_output()
     expect process.wait_for_exit(1m) == 141
+  })
+}
+
+const example_quarters: [u8] = embed "../example/quarters.csv"
+const example_months: [u8] = embed "../example/months.csv"
+
+fn with_example(scene: fn()) {
+  files = [("q", example_quarters), ("m", example_months)]
+  scenarios.run(main, autostart: false, files: files, scene)
+}
+
+// The expected numbers come from a separate program, which used whole matrices and 50 digits.
+test "the example is fitted by Chow-Lin" with scenarios {
+  method = """
+    Method: Chow-Lin
+    constant      477,529.38  a month
+    air arrivals      381.31  each
+    cruise calls   93,422.24  each
+    hotel nights      135.10  each
+    rho                0.081  (the unexplained part's correlation from month to month)
+
+    Monthly spending
+    Month      Spending  Quarter  Survey total
+    2022-01  19,383,829
+    2022-02  21,464,718
+    2022-03  20,003,376  2022-Q1    60,851,923
+
+    """
+  provisional = """
+    2026-10  11,887,395  2026-Q4  provisional
+    2026-11  19,169,851  2026-Q4  provisional
+
+    """
+  with_example(() => {
+    output = run_command("q m").stdout
+    expect output.starts_with(method)
+    expect output.ends_with(provisional)
+  })
+}
+
+test "a negative month switches the method, and the report says so" with scenarios {
+  notice = """
+    Method: proportional allocation
+    Switched from Chow-Lin, because the regression gave a negative month (-3,375,171 in 2023-09).
+    """
+  with_example(() => {
+    rows = example_quarters.utf8_lossy().lines().map(row => {
+      if row.starts_with("2023-Q3") { "2023-Q3,100000\n" } else { "{row}\n" }
+    })
+
+    write_file("q", rows.join(""))
+    outcome = run_command("q m")
+    expect outcome.exit_code == 0 and outcome.stdout.starts_with(notice)
+    expect outcome.stdout.contains("2023-Q3       100,000\n")
+  })
+}
+
+test "a short history gets a caution, and an unused indicator is named" with scenarios {
+  with_example(() => {
+    write_file("q", example_quarters.utf8_lossy().lines()[..12].join("\n"))
+    expect run_command("q m").stdout.contains("Caution: with under 12 quarters")
+    rows = example_months.utf8_lossy().lines()[1..].map(row => "{row},0\n")
+    write_file("m", "month,air_arrivals,unused,hotel_nights,cruise_calls\n" + rows.join(""))
+    expect run_command("q m").stdout.lines()[3].words().list()[..4]
+      == ["cruise", "calls", "left", "out"]
+  })
+}
+
+test "rho can be fixed, within its range" with scenarios {
+  with_example(() => {
+    expect run_command("q m --rho 0.081") == run_command("q m")
+    expect run_command("q m --rho 0.9").stdout.contains(" 0.900  (the unexplained")
+    expect run_command("q m --rho {each("1", "-0.1", "high")}").exit_code == 2
   })
 }

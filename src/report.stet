@@ -1,11 +1,62 @@
 // The text that the command prints.
 import unicode
 import ./calendar { quarter_of }
-import ./history { History }
+import ./chow_lin { Model }
+import ./history { History, Indicator }
+import ./release { Reason, Release }
 import ./series { Figure }
 
 fn section(title: Str, rows: [List<Text>], alignments: [unicode.Align]) -> Text {
   "{title}\n{unicode.format_table(rows, alignments)}"
+}
+
+// Adding 0 turns -0 into 0.
+fn decimal_text(value: F64, places: Int) -> Text {
+  (value.round_to(places) + 0.0).to_fixed(places).with_commas()
+}
+
+// Below three years, four coefficients and rho are easily fitted to chance.
+const reliable_quarters = 12
+
+fn model_text(model: Model, quarters: Size) -> Text {
+  var rows: List<List<Text>> = [["constant", decimal_text(model.constant, 2), "a month"]]
+  for indicator in Indicator.all {
+    rows.push(
+      if model.terms.first_where(term => term.indicator == indicator) is some(term) {
+        [indicator.title, decimal_text(term.coefficient, 2), "each"]
+      } else {
+        [indicator.title, "left out", "(it doesn't vary, or only as the lines above do)"]
+      }
+    )
+  }
+
+  rows.push(["rho", "{model.rho}", "(the unexplained part's correlation from month to month)"])
+  var lines = section("Method: Chow-Lin", rows, [:left, :right])
+  if quarters < reliable_quarters {
+    lines.add("Caution: with under {reliable_quarters} quarters, the fit is uncertain.\n")
+  }
+
+  lines
+}
+
+fn reason_text(reason: Reason) -> Text {
+  match reason {
+    :too_few_quarters => "it needs at least {chow_lin.min_quarters} surveyed quarters"
+    :negative_month(month, estimate) =>
+      "the regression gave a negative month ({decimal_text(estimate, 0)} in {month})"
+  }
+}
+
+fn method_section(history: History, release: Release) -> Text {
+  match release.method {
+    :chow_lin(model) => model_text(model, history.surveys.size)
+    :proportional(reason) => """
+      Method: proportional allocation
+      Switched from Chow-Lin, because {reason_text(reason)}.
+      Spending follows hotel nights, or failing those, air arrivals and then cruise calls.
+
+      """
+  }
 }
 
 // A quarter's published total is shown beside its last month.
@@ -40,6 +91,11 @@ fn provisional_section(figures: [Figure]) -> Text {
   section("Provisional figures", rows, [:left, :right])
 }
 
-pub fn text(history: History, figures: [Figure]) -> Text {
-  [surveyed_section(history, figures), provisional_section(figures)].join("\n")
+pub fn text(history: History, release: Release) -> Text {
+  sections = [
+    method_section(history, release),
+    surveyed_section(history, release.figures),
+    provisional_section(release.figures),
+  ]
+  sections.join("\n")
 }

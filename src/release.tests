@@ -1,0 +1,81 @@
+import ./samples { Counts, history_of, is_close, island }
+
+fn spending(release: Release) -> List<Int> { release.figures.map(figure => figure.spending) }
+
+// One quarter of 600, whose proportional figures are 100, 200, 300 and a provisional 400.
+fn given_estimates(take estimates: List<F64>) -> Release {
+  history = history_of([600], [(0, 0, 1), (0, 0, 2), (0, 0, 3), (0, 0, 4)])
+  from_fit(history, Fit { model: Model { rho: 0, constant: 0.0, terms: [] }, estimates })
+}
+
+test "the largest month takes up the unit that rounding loses or gains" {
+  expect spending(given_estimates([100.3, 300.4, 199.3, 7.5])) == [100, 301, 199, 8]
+  expect spending(given_estimates([100.6, 299.7, 199.7, 7.4])) == [101, 299, 200, 7]
+}
+
+test "any negative month switches the whole series, even a provisional one" {
+  var estimates: List<F64> = [250.0, 250.0, 100.0, 50.0]
+  at = each(0..4)
+  estimates[at] = each(-0.5, -1.0, -1e30)
+  release = given_estimates(estimates)
+  expect spending(release) == [100, 200, 300, 400]
+  expect release.method is :proportional(:negative_month(month, _)) and month.month == at + 1
+}
+
+test "a month that rounds to 0 isn't negative" {
+  release = given_estimates([-1e-9, 300.0, 300.0, -0.49])
+  expect release.method is :chow_lin(_)
+  expect spending(release) == [0, 300, 300, 0]
+}
+
+test "an estimate that's too large is refused" {
+  expect given_estimates([200.0, 200.0, 200.0, 1e19]) fails TooLarge { .. }
+}
+
+test "the regression needs five quarters" {
+  expect Release(island(1, each(1..5), 2), none).method is :proportional(:too_few_quarters)
+  expect Release(island(1, 5, 2), none).method is :chow_lin(_)
+}
+
+test "each figure is within a unit of Chow-Lin's" (seed: u64, rho: Rho) {
+  history = island(seed, 12, 2)
+  release = Release(history, rho)
+  expect release.method is :chow_lin(_)
+  figures = spending(release).map(amount => F64(amount))
+  expect is_close(figures, chow_lin.fit(history, rho).estimates, 1.0001)
+}
+
+// Nothing ties the totals to the indicators here, so the fits are wild and the columns degenerate.
+fn check_any_history(totals: [Amount], counts: [Counts], rho: Rho?) {
+  history = history_of(totals, counts)
+  estimates = chow_lin.fit(history, rho).estimates
+  expect estimates.all(estimate => estimate.is_finite())
+  release = Release(history, rho) catch TooLarge(_) {
+    // It takes an enormous number in the input to get one in the output.
+    expect totals.any(total => total > 1 << 32)
+      or counts.any(((a, b, c)) => max(a, max(b, c)) > 1 << 16)
+    return
+  }
+
+  for at, total in totals { expect spending(release)[3 * at..3 * at + 3].sum() == total }
+  expect (release.method is :proportional(_)) == estimates.any(estimate => estimate.round() < 0.0)
+}
+
+test "any numbers give a release" (totals: [Amount; 6], counts: [Counts; 20], rho: Rho?) {
+  check_any_history(totals, counts, rho)
+}
+
+type Tiny = Int where 0 <= it <= 2
+
+test "so do tiny ones" (totals: [Tiny; 5], counts: [(Tiny, Tiny, Tiny); 17], rho: Rho?) {
+  check_any_history(
+    totals.map(total => Amount(total)),
+    counts.map(((a, b, c)) => (Count(a), Count(b), Count(c))),
+    rho,
+  )
+}
+
+test "an island with no visitors spends nothing" {
+  release = Release(history_of(List.filled(6, 0), List.filled(19, (0, 0, 0))), none)
+  expect spending(release) == List.filled(19, 0)
+}
