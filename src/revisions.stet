@@ -1,0 +1,81 @@
+// What has changed since the previous release.
+import time { YearMonth }
+import ./calendar { month_at, month_serial }
+import ./series { Figure }
+
+// A release's figures: at least one, in order, with no month missing or repeated.
+pub type Published { pub readonly figures: List<Figure> }
+  claim @figures.size >= 1
+  claim every at, figure in @figures {
+    month_serial(figure.month) == month_serial(@figures[0].month) + at
+  }
+
+pub type Problem = no_figures | repeated_month(YearMonth) | missing_month(YearMonth)
+
+pub Problem is Shown {
+  fn text(self) -> Text {
+    match self {
+      :no_figures => "there are no figures"
+      :repeated_month(month) => "there is more than one figure for {month}"
+      :missing_month(month) => "there is no figure for {month}"
+    }
+  }
+}
+
+// The rows may come in any order.
+pub fn Published.new(rows: [Figure]) -> Published {
+  claim if succeeds { is_permutation(result.figures, rows) }
+
+  figures = rows.sorted_by(figure => month_serial(figure.month))
+  if figures.is_empty() { fail Problem.no_figures }
+  for at, figure in figures {
+    expected = month_serial(figures[0].month) + at
+    if month_serial(figure.month) < expected { fail Problem.repeated_month(figure.month) }
+    if month_serial(figure.month) > expected { fail Problem.missing_month(month_at(expected)) }
+  }
+
+  Published { figures }
+}
+
+fn Published.get(self, month: YearMonth) -> Figure? {
+  claim if result is some(figure) {
+    @figures.has(figure) and figure.month == month
+  } else {
+    every figure in @figures { figure.month != month }
+  }
+
+  @figures.get(month_serial(month) - month_serial(@figures[0].month))
+}
+
+// `after` is none if the new release doesn't have that month.
+pub data Revision { before: Figure, after: Figure? }
+
+pub data Comparison { revisions: List<Revision>, unchanged: Int, added: Int }
+
+// A month is revised if its spending or its status differs, or it has gone.
+pub fn compare(previous: Published, current: Published) -> Comparison {
+  // Nothing changes or disappears unannounced.
+  claim every figure in previous.figures {
+    current.figures.has(figure) or any revision in result.revisions { revision.before == figure }
+  }
+
+  // Each revision is a real one, and quotes both releases correctly.
+  claim every revision in result.revisions {
+    previous.figures.has(revision.before)
+      and if revision.after is some(after) {
+        current.figures.has(after)
+          and after.month == revision.before.month
+          and after != revision.before
+      } else {
+        every figure in current.figures { figure.month != revision.before.month }
+      }
+  }
+
+  pairs = previous.figures.map(before => Revision { before, after: current.get(before.month) })
+  revisions = pairs.filter(pair => pair.after != pair.before)
+  Comparison {
+    unchanged: pairs.size - revisions.size,
+    added: current.figures.count(figure => previous.get(figure.month) is none),
+    revisions,
+  }
+}
