@@ -1,4 +1,4 @@
-// The command itself: it reads the files, and prints the report.
+// The command itself: it reads the files, saves the release and prints the report.
 import cli
 import csv
 import io
@@ -12,13 +12,16 @@ import ./report
 data Options {
   quarters: cli.File,  // CSV with the columns quarter, spending
   months: cli.File,    // CSV with the columns month, air_arrivals, cruise_calls, hotel_nights
+  save: cli.File?,     // write this release as CSV
   rho: Rho?,           // fix the month-to-month correlation (0 to 0.999), and don't estimate it
 }
 
-Options is cli.Cli { quarters as "QUARTERS", months as "MONTHS", rho as "--rho R" }
+Options is cli.Cli {
+  quarters as "QUARTERS", months as "MONTHS", save as "--save FILE", rho as "--rho R"
+}
 
 // The ways that a run can fail. Each one holds the message for the user.
-type Failure = bad_data(Text) | read_failed(Text) | write_failed(Text)
+type Failure = bad_data(Text) | read_failed(Text) | overwrites_input(Text) | write_failed(Text)
 
 fn read_rows<Row: csv.Csv + Owned>(file: cli.File) -> List<Row> {
   bytes = io.read(file.path()) catch e { fail Failure.read_failed("{e}") }
@@ -28,12 +31,29 @@ fn read_rows<Row: csv.Csv + Owned>(file: cli.File) -> List<Row> {
   }
 }
 
+fn save(release: Release, output: cli.File, inputs: [cli.File]) {
+  for input in inputs {
+    is_input = io.is_same_file(output.path(), input.path()) catch e {
+      fail Failure.write_failed("the release wasn't saved: {e}")
+    }
+
+    if is_input {
+      fail Failure.overwrites_input("--save would overwrite the input {input.text()}")
+    }
+  }
+
+  io.save_or_print(output.path(), add => add(release.csv_text())) catch e {
+    fail Failure.write_failed("the release wasn't saved: {e}")
+  }
+}
+
 fn run(options: Options) {
   surveys = read_rows<Survey>(options.quarters)
   months = read_rows<Activity>(options.months)
   history = History(surveys, months) catch e { fail Failure.bad_data("{e}") }
   release = Release(history, options.rho) catch e { fail Failure.bad_data("{e}") }
   output = report.text(history, release)
+  if options.save is some(file) { save(release, file, [options.quarters, options.months]) }
   io.with_stdout(add => add(output)) catch e {
     fail Failure.write_failed("the output is incomplete: {e}")
   }
@@ -49,7 +69,7 @@ fn main() -> u8 {
   run(options) catch failure {
     return match failure {
       :bad_data(message) => report_error(1, message)
-      :read_failed(message) => report_error(2, message)
+      :read_failed(message) | :overwrites_input(message) => report_error(2, message)
       :write_failed(message) => report_error(3, message)
     }
   }

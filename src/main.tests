@@ -1,5 +1,8 @@
 // These tests run the real main on a simulated machine.
-import server/scenarios { CommandResult, run_command, start_command, write_file }
+import server/scenarios {
+  CommandResult, check_all_or_nothing, check_concurrent, read_file, run_command, start_command,
+  write_file,
+}
 
 const one_quarter = "quarter,spending\n2026-Q1,6000\n"
 const months_header = "month,air_arrivals,cruise_calls,hotel_nights\n"
@@ -170,5 +173,51 @@ test "rho can be fixed, within its range" with scenarios {
     expect run_command("q m --rho 0.081") == run_command("q m")
     expect run_command("q m --rho 0.9").stdout.contains(" 0.900  (the unexplained")
     expect run_command("q m --rho {each("1", "-0.1", "high")}").exit_code == 2
+  })
+}
+
+const saved_release = """
+  month,spending,status,method
+  2026-01,1000,surveyed,proportional
+  2026-02,2000,surveyed,proportional
+  2026-03,3000,surveyed,proportional
+  2026-04,4000,provisional,proportional
+
+  """
+
+test "a saved release has each month's status and method" with scenarios {
+  with_tool(() => {
+    expect run_command("q m --save out") == run_command("q m")
+    expect read_file("out") == saved_release
+  })
+}
+
+test "saving never overwrites an input" with scenarios {
+  with_tool(() => {
+    expect run_command("q m --save ./q") == refused(2, "--save would overwrite the input q")
+    expect run_command("q m --save m") == refused(2, "--save would overwrite the input m")
+    expect read_file("q") == one_quarter and read_file("m") == four_months
+  })
+}
+
+test "if the release can't be saved, no report is printed" with scenarios {
+  with_tool(() => {
+    outcome = run_command("q m --save nowhere/out")
+    expect outcome.exit_code == 3 and outcome.stdout == ""
+    expect outcome.stderr.contains("the release wasn't saved")
+  })
+}
+
+test "whatever fails, a saved release is the old one or the new one" with scenarios {
+  with_tool(() => {
+    write_file("out", "an older release\n")
+    check_all_or_nothing("q m --save out")
+  })
+}
+
+test "two runs that save at once leave one whole release" with scenarios {
+  with_tool(() => {
+    write_file("other", one_quarter.replace("6000", "12"))
+    check_concurrent("q m --save out", "other m --save out")
   })
 }

@@ -1,4 +1,5 @@
 // Chooses the method, and makes the figures that are published.
+import csv
 import time { YearMonth }
 import ./chow_lin { Fit, Model }
 import ./history { Amount, Count, History }
@@ -69,4 +70,20 @@ pub fn Release.new(history: History, fixed_rho: Rho?) -> Release {
 
   if history.surveys.size < chow_lin.min_quarters { return fall_back(history, :too_few_quarters) }
   from_fit(history, chow_lin.fit(history, fixed_rho))
+}
+
+// Each row names the method too, so that a switch shows in a file that's passed on by itself.
+pub fn Release.csv_text(self) -> Text {
+  method = match @method {
+    :chow_lin(_) => "chow-lin"
+    :proportional(_) => "proportional"
+  }
+
+  var writer = csv.Writer.for_programs(',', line_ending: :lf)
+  writer.write_row(["month", "spending", "status", "method"])
+  for figure in @figures {
+    writer.write_row(["{figure.month}", "{figure.spending}", figure.status.name, method])
+  }
+
+  writer.take_text()
 }

@@ -6,7 +6,7 @@ import ./history { Amount, Count, History }
 pub type Status = surveyed | provisional
 
 pub data Figure { month: YearMonth, spending: Amount, status: Status }
-pub Figure is csv.Csv
+pub Figure is csv.Csv { is_saved = true }
 
 // There's a figure for each month of the history, and each survey's three add up to its total.
 pub spec fn keeps_totals(figures: [Figure], history: History) -> Bool {
