@@ -7,17 +7,30 @@ import ./history { Activity, History, Survey }
 import ./noise { Rho }
 import ./release { Release }
 import ./report
+import ./revisions { Comparison, Published }
+import ./series { Figure }
 
 // Turns quarterly visitor spending into monthly estimates that keep every quarterly total.
 data Options {
-  quarters: cli.File,  // CSV with the columns quarter, spending
-  months: cli.File,    // CSV with the columns month, air_arrivals, cruise_calls, hotel_nights
-  save: cli.File?,     // write this release as CSV
-  rho: Rho?,           // fix the month-to-month correlation (0 to 0.999), and don't estimate it
+  quarters: cli.File,   // CSV with the columns quarter, spending
+  months: cli.File,     // CSV with the columns month, air_arrivals, cruise_calls, hotel_nights
+  previous: cli.File?,  // list the revisions since this saved release
+  save: cli.File?,      // write this release as CSV
+  rho: Rho?,            // fix the month-to-month correlation (0 to 0.999), and don't estimate it
 }
 
 Options is cli.Cli {
-  quarters as "QUARTERS", months as "MONTHS", save as "--save FILE", rho as "--rho R"
+  quarters as "QUARTERS",
+  months as "MONTHS",
+  previous as "--previous FILE",
+  save as "--save FILE",
+  rho as "--rho R"
+}
+
+fn Options.inputs(self) -> List<cli.File> {
+  var files: List<cli.File> = [@quarters, @months]
+  if @previous is some(file) { files.push(file) }
+  files
 }
 
 // The ways that a run can fail. Each one holds the message for the user.
@@ -31,6 +44,15 @@ fn read_rows<Row: csv.Csv + Owned>(file: cli.File) -> List<Row> {
   }
 }
 
+fn compare_with(file: cli.File, release: Release) -> Comparison {
+  rows = read_rows<Figure>(file)
+  previous = Published(rows) catch e { fail Failure.bad_data("{file.text()}: {e}") }
+  current = Published(release.figures) catch _ { panic("a release has a figure for each month") }
+  revisions.compare(previous, current)
+}
+
+// The previous release counts as an input. If it were replaced, a second run would show no
+// revisions, and what had been published would be lost.
 fn save(release: Release, output: cli.File, inputs: [cli.File]) {
   for input in inputs {
     is_input = io.is_same_file(output.path(), input.path()) catch e {
@@ -52,8 +74,9 @@ fn run(options: Options) {
   months = read_rows<Activity>(options.months)
   history = History(surveys, months) catch e { fail Failure.bad_data("{e}") }
   release = Release(history, options.rho) catch e { fail Failure.bad_data("{e}") }
-  output = report.text(history, release)
-  if options.save is some(file) { save(release, file, [options.quarters, options.months]) }
+  comparison = options.previous.map(file => compare_with(file, release))
+  output = report.text(history, release, comparison)
+  if options.save is some(file) { save(release, file, options.inputs()) }
   io.with_stdout(add => add(output)) catch e {
     fail Failure.write_failed("the output is incomplete: {e}")
   }

@@ -34,6 +34,9 @@ test "it prints the monthly series and the provisional figures" with scenarios {
     Month    Spending  Quarter  Status
     2026-04     4,000  2026-Q2  provisional
 
+    Revisions since the previous release
+    No previous release was given (see --previous).
+
     """
   with_tool(() => {
     expect run_command("q m") == CommandResult { stdout: expected }
@@ -43,7 +46,8 @@ test "it prints the monthly series and the provisional figures" with scenarios {
 test "it says when nothing is provisional" with scenarios {
   with_tool(() => {
     write_file("m", four_months.replace("2026-04,8,1,40\n", ""))
-    expect run_command("q m").stdout.ends_with("None: every month has been surveyed.\n")
+    expect run_command("q m").stdout
+      .contains("Provisional figures\nNone: every month has been surveyed.\n\n")
   })
 }
 
@@ -132,6 +136,9 @@ test "the example is fitted by Chow-Lin" with scenarios {
     2026-10  11,887,395  2026-Q4  provisional
     2026-11  19,169,851  2026-Q4  provisional
 
+    Revisions since the previous release
+    No previous release was given (see --previous).
+
     """
   with_example(() => {
     output = run_command("q m").stdout
@@ -219,5 +226,61 @@ test "two runs that save at once leave one whole release" with scenarios {
   with_tool(() => {
     write_file("other", one_quarter.replace("6000", "12"))
     check_concurrent("q m --save out", "other m --save out")
+  })
+}
+
+test "it lists the revisions since the previous release" with scenarios {
+  previous = """
+    month,spending,status
+    2025-12,900,surveyed
+    2026-01,0,provisional
+    2026-02,2500,provisional
+    2026-03,3000,provisional
+    2026-04,3200,provisional
+    """
+  expected = """
+    Revisions since the previous release
+    Month    Previous    Now  Change  Percent  Status
+    2025-12       900                          withdrawn
+    2026-01         0  1,000  +1,000      n/a  surveyed, was provisional
+    2026-02     2,500  2,000    -500  -20.00%  surveyed, was provisional
+    2026-03     3,000  3,000       0    0.00%  surveyed, was provisional
+    2026-04     3,200  4,000    +800  +25.00%  provisional
+    Months revised: 5, unchanged: 0, new: 1.
+
+    """
+  with_tool(() => {
+    write_file("m", four_months + "2026-05,1,1,1\n")
+    write_file("previous", previous)
+    expect run_command("q m --previous previous").stdout.ends_with(expected)
+  })
+}
+
+test "a saved release reads back with no revisions" with scenarios {
+  with_example(() => {
+    expect run_command("q m --save out").exit_code == 0
+    expect (read_file("out") else "").ends_with("2026-11,19169851,provisional,chow-lin\n")
+    expect run_command("q m --previous out").stdout
+      .ends_with("previous release\nMonths revised: 0, unchanged: 59, new: 0.\n")
+  })
+}
+
+test "the previous release is never overwritten" with scenarios {
+  with_tool(() => {
+    previous = saved_release.replace("4000", "1")
+    write_file("previous", previous)
+    expect run_command("q m --previous previous --save previous")
+      == refused(2, "--save would overwrite the input previous")
+    expect read_file("previous") == previous
+  })
+}
+
+test "if the previous release is missing or damaged, nothing is saved" with scenarios {
+  with_tool(() => {
+    command = "q m --previous previous --save out"
+    expect run_command(command) == refused(2, "\"previous\": no such file or folder")
+    write_file("previous", saved_release.replace("2026-02", "2026-01"))
+    expect run_command(command) == refused(1, "previous: there is more than one figure for 2026-01")
+    expect read_file("out") is none
   })
 }

@@ -4,6 +4,7 @@ import ./calendar { quarter_of }
 import ./chow_lin { Model }
 import ./history { History, Indicator }
 import ./release { Reason, Release }
+import ./revisions { Comparison, Revision }
 import ./series { Figure }
 
 fn section(title: Str, rows: [List<Text>], alignments: [unicode.Align]) -> Text {
@@ -91,11 +92,49 @@ fn provisional_section(figures: [Figure]) -> Text {
   section("Provisional figures", rows, [:left, :right])
 }
 
-pub fn text(history: History, release: Release) -> Text {
+fn sign(change: Int) -> Str {
+  if change > 0 { "+" } else if change < 0 { "-" } else { "" }
+}
+
+fn revision_row(revision: Revision) -> List<Text> {
+  before = revision.before
+  var row: List<Text> = ["{before.month}", before.spending.with_commas()]
+  after = revision.after else return row + ["", "", "", "withdrawn"]
+  change = after.spending - before.spending
+  percent = if before.spending == 0 {
+    "n/a"
+  } else {
+    "{sign(change)}{decimal_text(100.0 * F64(change.abs()) / F64(before.spending), 2)}%"
+  }
+
+  row.append([after.spending.with_commas(), "{sign(change)}{change.abs().with_commas()}", percent])
+  if after.status != before.status {
+    row.push("{after.status.name}, was {before.status.name}")
+  } else {
+    row.push(after.status.name)
+  }
+
+  row
+}
+
+fn revisions_section(comparison: Comparison?) -> Text {
+  title = "Revisions since the previous release"
+  found = comparison else return "{title}\nNo previous release was given (see --previous).\n"
+  counts =
+    "Months revised: {found.revisions.size}, unchanged: {found.unchanged}, new: {found.added}.\n"
+  if found.revisions.is_empty() { return "{title}\n{counts}" }
+
+  var rows: List<List<Text>> = [["Month", "Previous", "Now", "Change", "Percent", "Status"]]
+  for revision in found.revisions { rows.push(revision_row(revision)) }
+  section(title, rows, [:left, :right, :right, :right, :right]) + counts
+}
+
+pub fn text(history: History, release: Release, comparison: Comparison?) -> Text {
   sections = [
     method_section(history, release),
     surveyed_section(history, release.figures),
     provisional_section(release.figures),
+    revisions_section(comparison),
   ]
   sections.join("\n")
 }
