@@ -25,6 +25,19 @@ expect_exit 0 "$PROGRAM" quarters.csv months.csv
 expect_text out '2026-03       300  2026-Q1           600'
 expect_text out '2026-04       400  2026-Q2  provisional'
 
+expect_exit 0 "$PROGRAM" quarters.csv months.csv --save first.csv
+printf '2026-Q2,1500\n' >> quarters.csv
+expect_exit 1 "$PROGRAM" quarters.csv months.csv
+expect_text err 'there are no indicators for 2026-05'
+printf '2026-0%s,5,1,%s\n' 5 30 6 30 >> months.csv
+expect_exit 0 "$PROGRAM" quarters.csv months.csv --previous first.csv --save second.csv
+expect_text out '2026-04       400  600    +200  +50.00%  surveyed, was provisional'
+expect_text second.csv '2026-06,450,surveyed,proportional'
+
+ln -s first.csv link.csv
+expect_exit 2 "$PROGRAM" quarters.csv months.csv --previous first.csv --save link.csv
+expect_text err 'would overwrite the input first.csv'
+
 expect_exit 2 "$PROGRAM" quarters.csv missing
 expect_text err 'no such file or folder'
 

@@ -1,0 +1,38 @@
+#!/bin/sh
+# Runs the longest history that the calendar allows, from 0000-01 to 9999-12, with the last quarter
+# unsurveyed. Then it checks the saved release against the totals.
+set -eu
+
+awk 'BEGIN {
+  srand(1)
+  print "quarter,spending" > "quarters.csv"
+  print "month,air_arrivals,cruise_calls,hotel_nights" > "months.csv"
+  for (at = 0; at < 120000; at++) {
+    year = int(at / 12); month = at % 12 + 1
+    arrivals = 5000 + int(5000 * rand()); calls = int(20 * rand())
+    nights = 4 * arrivals + int(10000 * rand())
+    drift = 0.8 * drift + 200000 * (rand() - 0.5)
+    total += int(1000000 + 300 * arrivals + 40000 * calls + 120 * nights + drift)
+    printf "%04d-%02d,%d,%d,%d\n", year, month, arrivals, calls, nights > "months.csv"
+    if (month % 3 == 0 && at < 119997) {
+      printf "%04d-Q%d,%d\n", year, month / 3, total > "quarters.csv"
+      total = 0
+    }
+  }
+}'
+
+"$PROGRAM" quarters.csv months.csv --rho 0 --save previous.csv > first.txt
+"$PROGRAM" quarters.csv months.csv --previous previous.csv --save release.csv > report.txt
+
+grep -q '^Method: Chow-Lin$' report.txt
+grep -Eq '^rho +0\.(79|80)' report.txt
+grep -q '^Months revised: .*, new: 0\.$' report.txt
+
+awk -F, 'BEGIN { print "quarter,spending" }
+$3 == "surveyed" {
+  total += $2; month = substr($1, 6) + 0
+  if (month % 3 == 0) { printf "%s-Q%d,%d\n", substr($1, 1, 4), month / 3, total; total = 0 }
+}' release.csv > sums.csv
+cmp quarters.csv sums.csv
+
+[ "$(grep provisional release.csv | cut -d, -f1 | tr '\n' ' ')" = '9999-10 9999-11 9999-12 ' ]
