@@ -16,3 +16,24 @@
 4. Otherwise the figures are Chow-Lin's, apart from rounding.
 5. No figure changes or disappears between two releases without showing in the revisions.
 6. Missing, repeated or malformed data is refused and never guessed at, and no input is overwritten.
+
+## Other rules
+- The regression has a constant. Rho is the likeliest of 0, 0.001, … 0.999, or 0 if the fit is exact.
+- An indicator is left out, and the report says so, if its quarterly sums don't vary or are a linear
+  combination of those before it, in the order air arrivals, cruise calls, hotel nights.
+- A fit to fewer than 12 quarters is printed with a caution.
+- A month counts as negative if it rounds to -1 or less. One that rounds to 0 is 0.
+- If a quarter's rounded estimates miss its total by a unit, the largest month takes that up.
+- Proportional shares are rounded by largest remainder, and a tie goes to the earlier month.
+- In proportional allocation, a quarter with no hotel nights follows air arrivals, or failing those
+  cruise calls, and otherwise is split evenly.
+- A proportional provisional month is its hotel nights times the spending per night in the latest
+  surveyed quarter that had any. If none had, the same goes for air arrivals and then cruise calls,
+  and failing those it's a third of the last total, rounded down.
+- Indicators from before the first survey are ignored, and those months get no figures.
+- Each run fits the whole history again, so a new survey usually revises every month a little.
+- A change of status alone is a revision, and so is a month that has gone ("withdrawn"). New months
+  are only counted.
+- A previous release is refused if it's empty, or skips or repeats a month.
+- The release is saved before the report is printed, and nothing is printed if saving fails.
+- A figure has to fit in a signed 64-bit number. A larger estimate is refused as bad data.
