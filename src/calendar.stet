@@ -42,6 +42,21 @@ pub fn quarter_of(month: YearMonth) -> Quarter {
   Quarter { year: month.year, number: (month.month + 2) / 3 }
 }
 
+// Other modules' claims use the serial numbers as their code does, so these tie them to the
+// calendar.
+pub proof fn months_count_up(month: YearMonth, next: YearMonth) {
+  claim (month_serial(next) == month_serial(month) + 1)
+    == if month.month == 12 {
+      next.year == month.year + 1 and next.month == 1
+    } else {
+      next.year == month.year and next.month == month.month + 1
+    }
+}
+
+pub proof fn quarters_hold_their_months(quarter: Quarter, month: YearMonth) {
+  claim (0 <= month_serial(month) - 3 * quarter.serial() < 3) == (quarter_of(month) == quarter)
+}
+
 test "a quarter reads back" (quarter: Quarter) { expect Quarter.read("{quarter}") == quarter }
 
 test "anything else isn't a quarter" {

@@ -64,15 +64,32 @@ pub Problem is Shown {
   }
 }
 
+// The history has just these rows, each as often as it was given, apart from any earlier months.
+pub spec fn History.is_made_of(self, survey_rows: [Survey], month_rows: [Activity]) -> Bool {
+  start = 3 * @surveys[0].quarter.serial()
+  is_permutation(@surveys, survey_rows)
+    and is_permutation(@months, month_rows.filter(row => month_serial(row.month) >= start))
+}
+
 // The rows may come in any order. Months before the first survey are left out.
 pub fn History.new(survey_rows: [Survey], month_rows: [Activity]) -> History {
-  claim if succeeds { is_permutation(result.surveys, survey_rows) }
+  claim if succeeds { result.is_made_of(survey_rows, month_rows) }
   claim if succeeds {
     every row in month_rows {
       if month_serial(row.month) >= 3 * result.surveys[0].quarter.serial() {
         result.months.has(row)
       }
     }
+  }
+
+  // No month is made up.
+  claim if succeeds {
+    every activity in result.months { month_rows.has(activity) }
+  }
+
+  // Rows are only refused if no history could be made of them.
+  claim every history: History {
+    if history.is_made_of(survey_rows, month_rows) { succeeds }
   }
 
   surveys = survey_rows.sorted_by(survey => survey.quarter.serial())
