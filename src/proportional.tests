@@ -1,9 +1,7 @@
 import ./samples { Counts, history_of }
-import ./series
 
 fn spending(totals: [Amount], counts: [Counts]) -> List<Int> {
-  history = history_of(totals, counts)
-  series.figures(history, allocate(history)).map(figure => figure.spending)
+  figures(history_of(totals, counts)).map(figure => figure.spending)
 }
 
 test "spending follows hotel nights" {

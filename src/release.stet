@@ -37,8 +37,7 @@ fn rounded(history: History, estimates: [F64]) -> Allocation {
 }
 
 fn fall_back(history: History, reason: Reason) -> Release {
-  figures = series.figures(history, proportional.allocate(history))
-  Release { method: :proportional(reason), figures }
+  Release { method: :proportional(reason), figures: proportional.figures(history) }
 }
 
 fn from_fit(history: History, fit: Fit) -> Release {
@@ -46,7 +45,7 @@ fn from_fit(history: History, fit: Fit) -> Release {
   claim if succeeds {
     if fit.estimates.any(estimate => estimate <= -0.5) {
       result.method is :proportional(:negative_month(_, _))
-        and result.figures == series.figures(history, proportional.allocate(history))
+        and result.figures == proportional.figures(history)
     } else {
       result.method is :chow_lin(_)
     }

@@ -37,19 +37,30 @@ pub fn Allocation.fits(self, history: History) -> Bool {
     and @provisional.size == history.months.size - @weights.size
 }
 
+// Each month is less than one unit from its exact share of the total. If no month has any weight,
+// the shares are thirds.
+pub spec fn are_shares(amounts: [Amount; 3], total: Amount, weights: [Count; 3]) -> Bool {
+  whole = weights[0] + weights[1] + weights[2]
+  every at in 0..3 {
+    if whole > 0 {
+      (amounts[at] - 1) * whole < total * weights[at] < (amounts[at] + 1) * whole
+    } else {
+      (amounts[at] - 1) * 3 < total < (amounts[at] + 1) * 3
+    }
+  }
+}
+
+// The three figures of the survey at this position.
+pub spec fn quarter_spending(figures: [Figure], at: Int) -> [Amount; 3] {
+  [figures[3 * at].spending, figures[3 * at + 1].spending, figures[3 * at + 2].spending]
+}
+
 type Units = Decimal(0)
 
 // Splits a total by the largest remainder method. If no month has any weight, they share equally.
 fn split(total: Amount, weights: [Count; 3]) -> [Amount; 3] {
-  spec whole = weights[0] + weights[1] + weights[2]
   claim result[0] + result[1] + result[2] == total
-
-  // Each month is less than one unit from its exact share.
-  claim if whole > 0 {
-    every at in 0..3 {
-      (result[at] - 1) * whole < total * weights[at] < (result[at] + 1) * whole
-    }
-  }
+  claim are_shares(result, total, weights)
 
   usable: [Int; 3] = if weights == [0, 0, 0] {
     [1, 1, 1]
@@ -65,6 +76,17 @@ pub fn figures(history: History, allocation: Allocation) -> List<Figure> {
   require allocation.fits(history)
   claim keeps_totals(result, history)
   claim marks_provisional(result, history)
+  claim every at, survey in history.surveys {
+    are_shares(quarter_spending(result, at), survey.spending, [
+      allocation.weights[3 * at],
+      allocation.weights[3 * at + 1],
+      allocation.weights[3 * at + 2],
+    ])
+  }
+
+  claim every at, amount in allocation.provisional {
+    result[3 * history.surveys.size + at].spending == amount
+  }
 
   weights = allocation.weights
   shares = List.filled_by(history.surveys.size, at => {
