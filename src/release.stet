@@ -4,8 +4,10 @@ import time { YearMonth }
 import ./chow_lin { Fit, Model }
 import ./history { Amount, Count, History }
 import ./noise { Rho }
-import ./proportional
-import ./series { Allocation, Figure, TooLarge, keeps_totals, marks_provisional }
+import ./proportional { is_modest, is_proportional }
+import ./series {
+  Allocation, Figure, TooLarge, are_shares, keeps_totals, marks_provisional, quarter_spending,
+}
 
 pub type Method = chow_lin(Model) | proportional(Reason)
 
@@ -13,6 +15,42 @@ pub type Method = chow_lin(Model) | proportional(Reason)
 pub type Reason = too_few_quarters | negative_month(month: YearMonth, estimate: F64)
 
 pub data Release { method: Method, figures: List<Figure> }
+
+// An estimate in whole units, if it's one that can be published.
+spec fn whole_units(estimate: F64) -> Amount { estimate.round().to_int(low: 0) else 0 }
+
+// Each quarter is shared by its rounded estimates, and each later month is its rounded estimate.
+spec fn follows_estimates(figures: [Figure], history: History, estimates: [F64]) -> Bool {
+  (every at, survey in history.surveys {
+    are_shares(quarter_spending(figures, at), survey.spending, [
+      whole_units(estimates[3 * at]),
+      whole_units(estimates[3 * at + 1]),
+      whole_units(estimates[3 * at + 2]),
+    ])
+  })
+    and every at in 3 * history.surveys.size..figures.size {
+      figures[at].spending == whole_units(estimates[at])
+    }
+}
+
+// The method switches exactly when an estimate rounds to a negative amount, and then names such a
+// month. Either way, the figures are those of the method that's named.
+spec fn follows_fit(release: Release, history: History, fit: Fit) -> Bool {
+  release.figures.size == history.months.size
+    and fit.estimates.size == history.months.size
+    and if fit.estimates.any(estimate => estimate <= -0.5) {
+      release.method is :proportional(:negative_month(month, estimate))
+        and estimate <= -0.5
+        and (any at, activity in history.months {
+          activity.month == month and fit.estimates[at] == estimate
+        })
+        and is_proportional(release.figures, history)
+    } else {
+      release.method is :chow_lin(model)
+        and identical(model, fit.model)
+        and follows_estimates(release.figures, history, fit.estimates)
+    }
+}
 
 // This goes by the whole units that would be printed, so that a rounding error in a month of 0
 // doesn't change the method.
@@ -22,6 +60,14 @@ fn is_negative(estimate: F64) -> Bool { estimate <= -0.5 }
 fn rounded(history: History, estimates: [F64]) -> Allocation {
   require estimates.size == history.months.size
   claim if succeeds { result.fits(history) }
+  claim if succeeds {
+    (every at, weight in result.weights { weight == whole_units(estimates[at]) })
+      and every at, amount in result.provisional {
+        amount == whole_units(estimates[result.weights.size + at])
+      }
+  }
+
+  claim fails == estimates.any(estimate => estimate.round().to_int(low: 0) is none)
 
   var amounts = List<Amount>()
   for at, estimate in estimates {
@@ -42,15 +88,8 @@ fn fall_back(history: History, reason: Reason) -> Release {
 
 fn from_fit(history: History, fit: Fit) -> Release {
   require fit.estimates.size == history.months.size
-  claim if succeeds {
-    if fit.estimates.any(estimate => estimate <= -0.5) {
-      result.method is :proportional(:negative_month(_, _))
-        and result.figures == proportional.figures(history)
-    } else {
-      result.method is :chow_lin(_)
-    }
-  }
-
+  claim if succeeds { follows_fit(result, history, fit) }
+  claim if is_modest(history) and fit.estimates.all(estimate => estimate < 9e18) { succeeds }
   claim if succeeds { keeps_totals(result.figures, history) }
   claim if succeeds { marks_provisional(result.figures, history) }
 
@@ -66,6 +105,20 @@ fn from_fit(history: History, fit: Fit) -> Release {
 pub fn Release.new(history: History, fixed_rho: Rho?) -> Release {
   claim if succeeds { keeps_totals(result.figures, history) }
   claim if succeeds { marks_provisional(result.figures, history) }
+  claim if succeeds {
+    if history.surveys.size < 5 {
+      result.method is :proportional(:too_few_quarters) and is_proportional(result.figures, history)
+    } else {
+      follows_fit(result, history, chow_lin.fit(history, fixed_rho))
+    }
+  }
+
+  // Only a number that's too large is refused.
+  claim if is_modest(history)
+      and (history.surveys.size < 5
+        or chow_lin.fit(history, fixed_rho).estimates.all(estimate => estimate < 9e18)) {
+    succeeds
+  }
 
   if history.surveys.size < chow_lin.min_quarters { return fall_back(history, :too_few_quarters) }
   from_fit(history, chow_lin.fit(history, fixed_rho))
