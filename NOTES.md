@@ -23,7 +23,8 @@
   combination of those before it, in the order air arrivals, cruise calls, hotel nights.
 - A fit to fewer than 12 quarters is printed with a caution.
 - A month counts as negative if it rounds to -1 or less. One that rounds to 0 is 0.
-- If a quarter's rounded estimates miss its total by a unit, the largest month takes that up.
+- If a quarter's rounded estimates miss its total by a unit, the largest month takes that up. Of
+  months that are equally large once rounded, the earliest gains a unit and the latest loses one.
 - Proportional shares are rounded by largest remainder, and a tie goes to the earlier month.
 - In proportional allocation, a quarter with no hotel nights follows air arrivals, or failing those
   cruise calls, and otherwise is split evenly.

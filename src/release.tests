@@ -2,15 +2,35 @@ import ./samples { Counts, history_of, is_close, island }
 
 fn spending(release: Release) -> List<Int> { release.figures.map(figure => figure.spending) }
 
+const any_model = Model { rho: 0, constant: 0.0, terms: [] }
+
 // One quarter of 600, whose proportional figures are 100, 200, 300 and a provisional 400.
 fn given_estimates(take estimates: List<F64>) -> Release {
   history = history_of([600], [(0, 0, 1), (0, 0, 2), (0, 0, 3), (0, 0, 4)])
-  from_fit(history, Fit { model: Model { rho: 0, constant: 0.0, terms: [] }, estimates })
+  from_fit(history, Fit { model: any_model, estimates })
 }
 
 test "the largest month takes up the unit that rounding loses or gains" {
   expect spending(given_estimates([100.3, 300.4, 199.3, 7.5])) == [100, 301, 199, 8]
   expect spending(given_estimates([100.6, 299.7, 199.7, 7.4])) == [101, 299, 200, 7]
+}
+
+test "of two largest months, the earlier gains a unit and the later loses one" {
+  expect spending(given_estimates([250.3, 250.4, 99.3, 0.0])) == [251, 250, 99, 0]
+  expect spending(given_estimates([249.6, 249.9, 100.5, 0.0])) == [250, 249, 101, 0]
+}
+
+test "that holds for any small quarter, and no other month moves" {
+  weights: List<Int> = [each(0..5), each(0..5), each(0..5)]
+  miss = each(-1, 0, 1)
+  total = Amount.of(weights.sum() + miss) else return
+  largest = [0, 1, 2].filter(at => weights[at] == weights.max())
+  var expected = copy weights
+  expected[if miss > 0 { largest[0] } else { largest[largest.size - 1] }] += miss
+
+  history = history_of([total], List.filled(3, (0, 0, 0)))
+  estimates = weights.map(weight => F64(weight))
+  expect spending(from_fit(history, Fit { model: any_model, estimates })) == expected
 }
 
 test "any negative month switches the whole series, even a provisional one" {
