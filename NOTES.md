@@ -13,7 +13,7 @@
 2. Every month after the last survey is marked provisional, and no other month is.
 3. No month's spending is negative. If the regression gives a negative month, the figures come from
    proportional allocation, and the report says so.
-4. Otherwise the figures are Chow-Lin's, apart from rounding.
+4. Otherwise the figures are Chow-Lin's, apart from rounding, whose size README.md gives.
 5. No figure changes or disappears between two releases without showing in the revisions.
 6. Missing, repeated or malformed data is refused and never guessed at, and no input is overwritten.
 
@@ -21,6 +21,7 @@
 - The regression has a constant. Rho is the likeliest of 0, 0.001, … 0.999, or 0 if the fit is exact.
 - An indicator is left out, and the report says so, if its quarterly sums don't vary or are a linear
   combination of those before it, in the order air arrivals, cruise calls, hotel nights.
+- For those two rules, "exact" and "a linear combination" mean to one part in ten million.
 - A fit to fewer than 12 quarters is printed with a caution.
 - A month counts as negative if it rounds to -1 or less. One that rounds to 0 is 0.
 - If a quarter's rounded estimates miss its total by a unit, the largest month takes that up. Of

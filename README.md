@@ -27,6 +27,13 @@ on past the last. Leave a month out until all three of its indicators are in.
 The exit code is 1 for bad data, 2 for a wrong command line or a file that can't be read, and 3 if
 output couldn't be written. NOTES.md has the finer rules.
 
+## Precision
+The quarters add up exactly at any size. But the regression uses floating point, so the months are
+within a unit of exact Chow-Lin only for quarterly totals up to about 10^12. Past that the error grows
+with the totals: we measured 1.1 units near 7 × 10^13, 13 near 7 × 10^15 and about 1,000 near
+7 × 10^17. The limit is lower if one indicator almost repeats another. With hotel nights always
+within two of four times the arrivals, it's about 10^10. These limits are measured, not proved.
+
 ## What's proved, and what's tested
 Proved, whenever figures are produced, and whatever the regression returns:
 - The three months of each surveyed quarter add up exactly to its total, and no month is negative.
@@ -37,8 +44,8 @@ Proved, whenever figures are produced, and whatever the regression returns:
   is a real difference between the two releases.
 
 Only tested:
-- That the figures are Chow-Lin's to within a unit. The fit is compared with the textbook's matrix
-  formulas on generated data.
+- That the regression is Chow-Lin's. It's compared with the textbook's matrix formulas on generated
+  data, both in floating point and to 90 digits.
 - Proportional allocation's choice of indicator, and its provisional figures.
 - Reading the files, accepting good data, and printing and saving the figures, including the notice
   of a switch and the changes and percentages in the revisions.
