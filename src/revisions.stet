@@ -26,6 +26,11 @@ pub Problem is Shown {
 pub fn Published.new(rows: [Figure]) -> Published {
   claim if succeeds { is_permutation(result.figures, rows) }
 
+  // Rows are only refused if no release could be made of them.
+  claim every published: Published {
+    if is_permutation(published.figures, rows) { succeeds }
+  }
+
   figures = rows.sorted_by(figure => month_serial(figure.month))
   if figures.is_empty() { fail Problem.no_figures }
   for at, figure in figures {
@@ -70,6 +75,18 @@ pub fn compare(previous: Published, current: Published) -> Comparison {
         every figure in current.figures { figure.month != revision.before.month }
       }
   }
+
+  // The revisions are in calendar order, so none comes twice.
+  claim every at in 1..result.revisions.size {
+    month_serial(result.revisions[at - 1].before.month)
+      < month_serial(result.revisions[at].before.month)
+  }
+
+  claim result.unchanged == previous.figures.count(figure => current.figures.has(figure))
+  claim result.revisions.size + result.unchanged == previous.figures.size
+  claim result.added == current.figures.count(
+    figure => not previous.figures.any(before => before.month == figure.month)
+  )
 
   pairs = previous.figures.map(before => Revision { before, after: current.get(before.month) })
   revisions = pairs.filter(pair => pair.after != pair.before)
