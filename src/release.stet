@@ -124,8 +124,17 @@ pub fn Release.new(history: History, fixed_rho: Rho?) -> Release {
   from_fit(history, chow_lin.fit(history, fixed_rho))
 }
 
+spec fn csv_line(figure: Figure, method: Method) -> [u8] {
+  status = if figure.status is :provisional { "provisional" } else { "surveyed" }
+  name = if method is :proportional(_) { "proportional" } else { "chow-lin" }
+  "{figure.month},{figure.spending},{status},{name}\n".bytes
+}
+
 // Each row names the method too, so that a switch shows in a file that's passed on by itself.
 pub fn Release.csv_text(self) -> Text {
+  claim result
+    == "month,spending,status,method\n" + @figures.flat_map(figure => csv_line(figure, @method))
+
   method = match @method {
     :chow_lin(_) => "chow-lin"
     :proportional(_) => "proportional"
@@ -133,7 +142,10 @@ pub fn Release.csv_text(self) -> Text {
 
   var writer = csv.Writer.for_programs(',', line_ending: :lf)
   writer.write_row(["month", "spending", "status", "method"])
-  for figure in @figures {
+  for at, figure in @figures {
+    invariant writer.pending_text()
+      == "month,spending,status,method\n" + @figures[..at].flat_map(done => csv_line(done, @method))
+
     writer.write_row(["{figure.month}", "{figure.spending}", figure.status.name, method])
   }
 
