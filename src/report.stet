@@ -3,9 +3,9 @@ import unicode
 import ./calendar { quarter_of }
 import ./chow_lin { Model }
 import ./history { History, Indicator }
-import ./release { Reason, Release }
+import ./release { Method, Reason, Release }
 import ./revisions { Comparison, Revision }
-import ./series { Figure }
+import ./series { Figure, keeps_totals, marks_provisional }
 
 fn section(title: Str, rows: [List<Text>], alignments: [unicode.Align]) -> Text {
   "{title}\n{unicode.format_table(rows, alignments)}"
@@ -48,7 +48,20 @@ fn reason_text(reason: Reason) -> Text {
   }
 }
 
+// The text begins by naming the method, and after a switch, the reason for it.
+pub spec fn names_method(text: [u8], method: Method) -> Bool {
+  switched = "Method: proportional allocation\nSwitched from Chow-Lin, because "
+  match method {
+    :chow_lin(_) => text.starts_with("Method: Chow-Lin\n")
+    :proportional(:too_few_quarters) => text.starts_with(switched + "it needs at least")
+    :proportional(:negative_month(_, _)) =>
+      text.starts_with(switched + "the regression gave a negative month")
+  }
+}
+
 fn method_section(history: History, release: Release) -> Text {
+  claim names_method(result, release.method)
+
   match release.method {
     :chow_lin(model) => model_text(model, history.surveys.size)
     :proportional(reason) => """
@@ -60,36 +73,63 @@ fn method_section(history: History, release: Release) -> Text {
   }
 }
 
+// The row begins with the figure's month and spending.
+spec fn shows(row: [Text], figure: Figure) -> Bool {
+  row.size >= 2 and row[0] == "{figure.month}" and row[1] == decimal_with_commas(figure.spending)
+}
+
 // A quarter's published total is shown beside its last month.
-fn surveyed_section(history: History, figures: [Figure]) -> Text {
-  var rows: List<List<Text>> = [["Month", "Spending", "Quarter", "Survey total"]]
-  for at, figure in figures {
-    if figure.status is :provisional { continue }
-    var row: List<Text> = ["{figure.month}", figure.spending.with_commas()]
+fn surveyed_rows(history: History, figures: [Figure]) -> List<List<Text>> {
+  proved require keeps_totals(figures, history) and marks_provisional(figures, history)
+  claim result.size == 3 * history.surveys.size
+  claim every at, row in result { shows(row, figures[at]) and figures[at].status is :surveyed }
+  claim every at, survey in history.surveys {
+    result[3 * at + 2].size == 4
+      and result[3 * at + 2][2] == "{survey.quarter}"
+      and result[3 * at + 2][3] == decimal_with_commas(survey.spending)
+  }
+
+  List.filled_by(3 * history.surveys.size, at => {
+    var row: List<Text> = ["{figures[at].month}", figures[at].spending.with_commas()]
     if at % 3 == 2 {
       survey = history.surveys[at / 3]
       row.append(["{survey.quarter}", survey.spending.with_commas()])
     }
 
-    rows.push(row)
-  }
-
-  section("Monthly spending", rows, [:left, :right, :left, :right])
+    row
+  })
 }
 
-fn provisional_section(figures: [Figure]) -> Text {
-  later = figures.filter(figure => figure.status is :provisional)
-  if later.is_empty() {
+fn provisional_rows(history: History, figures: [Figure]) -> List<List<Text>> {
+  proved require keeps_totals(figures, history) and marks_provisional(figures, history)
+  spec surveyed = 3 * history.surveys.size
+  claim result.size == figures.size - surveyed
+  claim every at, row in result {
+    shows(row, figures[surveyed + at]) and row.size == 4 and row[3] == "provisional"
+  }
+
+  figures[3 * history.surveys.size..].map(figure => {
+    [
+      "{figure.month}",
+      figure.spending.with_commas(),
+      "{quarter_of(figure.month)}",
+      figure.status.name,
+    ]
+  })
+}
+
+fn surveyed_section(rows: [List<Text>]) -> Text {
+  header: List<Text> = ["Month", "Spending", "Quarter", "Survey total"]
+  section("Monthly spending", [header] + rows, [:left, :right, :left, :right])
+}
+
+fn provisional_section(rows: [List<Text>]) -> Text {
+  if rows.is_empty() {
     return "Provisional figures\nNone: every month has been surveyed.\n"
   }
 
-  var rows: List<List<Text>> = [["Month", "Spending", "Quarter", "Status"]]
-  for figure in later {
-    quarter = quarter_of(figure.month)
-    rows.push(["{figure.month}", figure.spending.with_commas(), "{quarter}", figure.status.name])
-  }
-
-  section("Provisional figures", rows, [:left, :right])
+  header: List<Text> = ["Month", "Spending", "Quarter", "Status"]
+  section("Provisional figures", [header] + rows, [:left, :right])
 }
 
 fn sign(change: Int) -> Str {
@@ -130,10 +170,22 @@ fn revisions_section(comparison: Comparison?) -> Text {
 }
 
 pub fn text(history: History, release: Release, comparison: Comparison?) -> Text {
+  proved require keeps_totals(release.figures, history)
+    and marks_provisional(release.figures, history)
+  claim names_method(result, release.method)
+  claim result
+    == method_section(history, release)
+      + "\n"
+      + surveyed_section(surveyed_rows(history, release.figures))
+      + "\n"
+      + provisional_section(provisional_rows(history, release.figures))
+      + "\n"
+      + revisions_section(comparison)
+
   sections = [
     method_section(history, release),
-    surveyed_section(history, release.figures),
-    provisional_section(release.figures),
+    surveyed_section(surveyed_rows(history, release.figures)),
+    provisional_section(provisional_rows(history, release.figures)),
     revisions_section(comparison),
   ]
   sections.join("\n")
