@@ -136,7 +136,26 @@ fn sign(change: Int) -> Str {
   if change > 0 { "+" } else if change < 0 { "-" } else { "" }
 }
 
+// The row has the month, both figures, the change between them and the new status. A month that has
+// gone is marked withdrawn.
+spec fn shows_revision(row: [Text], revision: Revision) -> Bool {
+  row.size == 6
+    and shows(row, revision.before)
+    and if revision.after is some(after) {
+      change = after.spending - revision.before.spending
+      row[2] == decimal_with_commas(after.spending)
+        and row[3]
+          == (if change > 0 { "+" } else if change < 0 { "-" } else { "" })
+            + decimal_with_commas(change.abs())
+        and row[5].starts_with(after.status.name)
+    } else {
+      row[2] == "" and row[5] == "withdrawn"
+    }
+}
+
 fn revision_row(revision: Revision) -> List<Text> {
+  claim shows_revision(result, revision)
+
   before = revision.before
   var row: List<Text> = ["{before.month}", before.spending.with_commas()]
   after = revision.after else return row + ["", "", "", "withdrawn"]
@@ -157,16 +176,34 @@ fn revision_row(revision: Revision) -> List<Text> {
   row
 }
 
+const revisions_title = "Revisions since the previous release"
+const revision_columns: [unicode.Align; 5] = [:left, :right, :right, :right, :right]
+
+fn revisions_table(revisions: [Revision]) -> List<List<Text>> {
+  claim result.size == 1 + revisions.size
+  claim every at, revision in revisions { shows_revision(result[1 + at], revision) }
+
+  header: List<Text> = ["Month", "Previous", "Now", "Change", "Percent", "Status"]
+  [header] + revisions.map(revision_row)
+}
+
 fn revisions_section(comparison: Comparison?) -> Text {
-  title = "Revisions since the previous release"
-  found = comparison else return "{title}\nNo previous release was given (see --previous).\n"
+  claim if comparison is some(found) {
+    result.ends_with(
+      "Months revised: {found.revisions.size}, unchanged: {found.unchanged}, new: {found.added}.\n"
+    )
+  }
+
+  claim if comparison is some(found) and not found.revisions.is_empty() {
+    result.starts_with(section(revisions_title, revisions_table(found.revisions), revision_columns))
+  }
+
+  found =
+    comparison else return "{revisions_title}\nNo previous release was given (see --previous).\n"
   counts =
     "Months revised: {found.revisions.size}, unchanged: {found.unchanged}, new: {found.added}.\n"
-  if found.revisions.is_empty() { return "{title}\n{counts}" }
-
-  var rows: List<List<Text>> = [["Month", "Previous", "Now", "Change", "Percent", "Status"]]
-  for revision in found.revisions { rows.push(revision_row(revision)) }
-  section(title, rows, [:left, :right, :right, :right, :right]) + counts
+  if found.revisions.is_empty() { return "{revisions_title}\n{counts}" }
+  section(revisions_title, revisions_table(found.revisions), revision_columns) + counts
 }
 
 pub fn text(history: History, release: Release, comparison: Comparison?) -> Text {
