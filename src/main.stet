@@ -10,6 +10,10 @@ import ./report
 import ./revisions { Comparison, Published }
 import ./series { Figure }
 
+// There's no other way to write a file, so the claims on `run` cover every write.
+claim never uses files except [files.read, io.save_or_print]
+claim never uses io.save_or_print except [run]
+
 // Turns quarterly visitor spending into monthly estimates that keep every quarterly total.
 data Options {
   quarters: cli.File,   // CSV with the columns quarter, spending
@@ -28,6 +32,9 @@ Options is cli.Cli {
 }
 
 fn Options.inputs(self) -> List<cli.File> {
+  claim result.has(@quarters) and result.has(@months)
+  claim if @previous is some(file) { result.has(file) }
+
   var files: List<cli.File> = [@quarters, @months]
   if @previous is some(file) { files.push(file) }
   files
@@ -45,16 +52,36 @@ fn read_rows<Row: csv.Csv + Owned>(file: cli.File) -> List<Row> {
 }
 
 fn compare_with(file: cli.File, release: Release) -> Comparison {
+  claim if succeeds {
+    any read_rows<Figure>(source) returned rows {
+      source == file and result == revisions.compare(Published(rows), Published(release.figures))
+    }
+  }
+
   rows = read_rows<Figure>(file)
   previous = Published(rows) catch e { fail Failure.bad_data("{file.text()}: {e}") }
   current = Published(release.figures) catch _ { panic("a release has a figure for each month") }
   revisions.compare(previous, current)
 }
 
+spec fn is_other_file(output: Path, input: cli.File) -> Bool {
+  any io.is_same_file(first, second) returned false { first == output and second == input.path() }
+}
+
 // The previous release counts as an input. If it were replaced, a second run would show no
 // revisions, and what had been published would be lost.
 fn save(release: Release, output: cli.File, inputs: [cli.File]) {
-  for input in inputs {
+  claim before io.save_or_print(path, _) {
+    path == some(output.path()) and every input in inputs { is_other_file(output.path(), input) }
+  }
+
+  claim if succeeds {
+    any io.save_or_print(path, _) returned _ { path == some(output.path()) }
+  }
+
+  for at, input in inputs {
+    invariant every checked in inputs[..at] { is_other_file(output.path(), checked) }
+
     is_input = io.is_same_file(output.path(), input.path()) catch e {
       fail Failure.write_failed("the release wasn't saved: {e}")
     }
@@ -69,7 +96,66 @@ fn save(release: Release, output: cli.File, inputs: [cli.File]) {
   }
 }
 
+fn print(output: Str) {
+  claim if succeeds { io.printed() == output }
+
+  io.with_stdout(add => add(output)) catch e {
+    fail Failure.write_failed("the output is incomplete: {e}")
+  }
+}
+
+// The release was made from the rows of the two files, with the rho that was asked for.
+spec fn is_from_inputs(release: Release, history: History, options: Options) -> Bool {
+  (any Release.new(given, rho) returned made {
+    given == history and rho == options.rho and identical(made, release)
+  })
+    and any read_rows<Survey>(quarters) returned survey_rows {
+      any read_rows<Activity>(months) returned month_rows {
+        quarters == options.quarters
+          and months == options.months
+          and history.is_made_of(survey_rows, month_rows)
+      }
+    }
+}
+
 fn run(options: Options) {
+  // The report is about the inputs, and has the revisions if they were asked for.
+  claim before report.text(history, release, comparison) {
+    is_from_inputs(release, history, options)
+      and if options.previous is some(previous) {
+        any compare_with(file, compared) returned found {
+          file == previous and identical(compared, release) and comparison == some(found)
+        }
+      } else {
+        comparison is none
+      }
+  }
+
+  // That report is printed, once, and its release is the one that's saved, before that.
+  claim before print(output) { last report.text returned text and text == output }
+  claim before save(saved, _, _) {
+    any report.text(_, release, _) returned _ { identical(saved, release) }
+  }
+
+  claim before print(_) {
+    if options.save is some(file) {
+      any save(_, output, _) returned _ { output == file }
+    }
+  }
+
+  claim report.text.calls.size <= 1 and print.calls.size <= 1
+  claim if succeeds { print returned _ }
+  claim never uses Stdout except [print, save]
+
+  // Only the file that --save names is written, and only once it's known not to be an input.
+  claim before io.save_or_print(out, _) {
+    options.save is some(file)
+      and out == some(file.path())
+      and is_other_file(file.path(), options.quarters)
+      and is_other_file(file.path(), options.months)
+      and if options.previous is some(previous) { is_other_file(file.path(), previous) }
+  }
+
   surveys = read_rows<Survey>(options.quarters)
   months = read_rows<Activity>(options.months)
   history = History(surveys, months) catch e { fail Failure.bad_data("{e}") }
@@ -77,9 +163,7 @@ fn run(options: Options) {
   comparison = options.previous.map(file => compare_with(file, release))
   output = report.text(history, release, comparison)
   if options.save is some(file) { save(release, file, options.inputs()) }
-  io.with_stdout(add => add(output)) catch e {
-    fail Failure.write_failed("the output is incomplete: {e}")
-  }
+  print(output)
 }
 
 // Prints the message on standard error, with any control characters escaped, and returns the code.
