@@ -1,8 +1,12 @@
 // These tests run the real main on a simulated machine.
+import random
 import server/scenarios {
   CommandResult, check_all_or_nothing, check_concurrent, read_file, run_command, start_command,
   write_file,
 }
+import ./chow_lin
+import ./printed { Row }
+import ./samples { island }
 
 const one_quarter = "quarter,spending\n2026-Q1,6000\n"
 const months_header = "month,air_arrivals,cruise_calls,hotel_nights\n"
@@ -282,5 +286,105 @@ test "if the previous release is missing or damaged, nothing is saved" with scen
     write_file("previous", saved_release.replace("2026-02", "2026-01"))
     expect run_command(command) == refused(1, "previous: there is more than one figure for 2026-01")
     expect read_file("out") is none
+  })
+}
+
+// The part of an island's history that one release is made from. `skipped` quarters are left off
+// the front, and in a slump the last quarter's spending all but stops, which upsets the regression.
+data Vintage { skipped: Few, quarters: Quarters, later: Few, is_slump: Bool, rho: Rho? }
+type Few = Int where 0 <= it <= 4
+type Quarters = Int where 1 <= it <= 13
+
+fn Vintage.history(self, seed: u64) -> History {
+  whole = island(seed, 17, 4)
+  var surveys = copy whole.surveys[@skipped..@skipped + @quarters]
+  if @is_slump { surveys[@quarters - 1].spending = 7 }
+  History(surveys, whole.months[..3 * (@skipped + @quarters) + @later])
+}
+
+// The files' rows are shuffled.
+fn write_inputs(history: History, seed: u64) {
+  var rng = random.new(seed)
+  var surveys = history.surveys.map(survey => "{survey.quarter},{survey.spending}\n")
+  var months = history.months.map(row => {
+    "{row.month},{row.air_arrivals},{row.cruise_calls},{row.hotel_nights}\n"
+  })
+
+  rng.shuffle(edit surveys)
+  rng.shuffle(edit months)
+  write_file("q", "quarter,spending\n" + surveys.join(""))
+  write_file("m", months_header + months.join(""))
+}
+
+// What a run printed, and the rows that it printed and saved.
+data Outcome { report: Text, rows: List<Row> }
+
+fn publish(vintage: Vintage, seed: u64, name: Str, options: Str) -> Outcome {
+  history = vintage.history(seed)
+  write_inputs(history, seed)
+  rho_option = vintage.rho.map(rho => " --rho {rho}") else ""
+  outcome = run_command("q m --save {name}{options}{rho_option}")
+  expect outcome.exit_code == 0 and outcome.stderr == ""
+  report = outcome.stdout
+  rows = printed.checked_rows(report, history.surveys, history.months)
+  expect rows.map(row => row.spending)
+    == Release(history, vintage.rho).figures.map(figure => figure.spending)
+
+  switched = "Method: proportional allocation\nSwitched from Chow-Lin, because"
+  var method = "proportional"
+  if vintage.quarters < 5 {
+    expect report.starts_with("{switched} it needs at least 5 surveyed quarters.\n")
+  } else {
+    estimates = chow_lin.fit(history, vintage.rho).estimates.map(estimate => estimate.round())
+    if estimates.find_where(estimate => estimate < 0.0) is some(at) {
+      negative = "{estimates[at].to_fixed(0).with_commas()} in {rows[at].month}"
+      expect report.starts_with("{switched} the regression gave a negative month ({negative}).\n")
+    } else {
+      method = "chow-lin"
+      expect report.starts_with("Method: Chow-Lin\n") and not report.contains("Switched")
+      expect report.contains("Caution") == (vintage.quarters < 12)
+    }
+  }
+
+  expect printed.saved_rows(read_file(name) else "", method) == rows
+  Outcome { report, rows }
+}
+
+test "any two releases keep the rules, as printed and as saved" (
+  seed: u64,
+  first: Vintage,
+  second: Vintage,
+) with scenarios {
+  with_tool(() => {
+    previous = publish(first, seed, "first", "")
+    current = publish(second, seed, "second", " --previous first")
+    printed.check_revisions(current.report, previous.rows, current.rows)
+  })
+}
+
+type Edit = keep | add_one | replace(history.Amount) | change_status
+
+// Two real releases seldom differ by just a unit, or in just a status.
+test "every difference from the previous release is printed" (vintage: Vintage, edits: [Edit; 5])
+    with scenarios {
+  with_tool(() => {
+    var previous = publish(vintage, 1, "first", "").rows
+    for at, edit row in previous {
+      match edits[at % 5] {
+        :keep => {}
+        :add_one => row.spending += 1
+        :replace(amount) => row.spending = amount
+        :change_status => row.status = if row.status == "surveyed" {
+          "provisional"
+        } else {
+          "surveyed"
+        }
+      }
+    }
+
+    lines = previous.reversed().map(row => "{row.month},{row.spending},{row.status}\n")
+    write_file("edited", "month,spending,status\n" + lines.join(""))
+    current = publish(vintage, 1, "second", " --previous edited")
+    printed.check_revisions(current.report, previous, current.rows)
   })
 }
