@@ -92,6 +92,22 @@ test "missing indicators are refused, and aren't taken as 0" with scenarios {
   })
 }
 
+test "each indicator has to be a whole number that isn't negative" with scenarios {
+  at = each(0..3)
+  column = ["air_arrivals", "cruise_calls", "hotel_nights"][at]
+  (cell, message) = each(
+    ("", "is empty, but must be a whole number"),
+    ("-1", "can't be negative"),
+    ("1.5", "must be a whole number"),
+    ("n/a", "must be a whole number"),
+  )
+  cells = List.filled_by(3, place => if place == at { "{cell}" } else { "1" })
+  with_tool(() => {
+    write_file("m", four_months + "2026-05,{cells.join(",")}\n")
+    expect run_command("q m") == refused(1, "m: {column}: {message}, on line 6")
+  })
+}
+
 test "files that can't be read, or are the wrong way round, are refused" with scenarios {
   with_tool(() => {
     expect run_command("q x") == refused(2, "\"x\": no such file or folder")
@@ -286,6 +302,33 @@ test "if the previous release is missing or damaged, nothing is saved" with scen
     write_file("previous", saved_release.replace("2026-02", "2026-01"))
     expect run_command(command) == refused(1, "previous: there is more than one figure for 2026-01")
     expect read_file("out") is none
+  })
+}
+
+test "a previous release that's empty, has a gap or is malformed is refused" with scenarios {
+  (rows, message) = each(
+    ("", "there are no figures"),
+    ("2026-01,1,surveyed\n2026-03,1,surveyed\n", "there is no figure for 2026-02"),
+    ("2026-01,-1,surveyed\n", "spending: can't be negative, on line 2"),
+    ("2026-01,,surveyed\n", "spending: is empty, but must be a whole number, on line 2"),
+    (
+      "2026-01,1,final\n",
+      "status: must be one of the allowed values (surveyed, provisional), on line 2",
+    ),
+  )
+  with_tool(() => {
+    write_file("previous", "month,spending,status\n{rows}")
+    expect run_command("q m --previous previous") == refused(1, "previous: {message}")
+  })
+}
+
+test "an estimate that's too large is refused, and the saved release is kept" with scenarios {
+  with_tool(() => {
+    write_file("m", four_months.replace(",40", ",{Int.max_value()}"))
+    write_file("out", saved_release)
+    expect run_command("q m --save out")
+      == refused(1, "the estimate for 2026-04 is too large to hold")
+    expect read_file("out") == saved_release
   })
 }
 

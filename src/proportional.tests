@@ -35,3 +35,28 @@ test "the largest numbers don't overflow" {
   expect spending([most], List.filled(4, (most, most, most)))[3] == most / 3
   expect spending([most], [(0, 0, 1), (0, 0, 0), (0, 0, 0), (0, 0, 2)]) fails TooLarge { .. }
 }
+
+// NOTES.md's rule for a provisional month. The claims leave out the case of a closed last quarter.
+fn later_by_the_notes(totals: [Amount], counts: [Counts], month: Counts) -> Int {
+  for choice in 0..3 {
+    of_month = [month.2, month.0, month.1][choice]
+    column = counts.map(((arrivals, calls, nights)) => [nights, arrivals, calls][choice])
+    at = column.find_last_where(count => count > 0) else continue
+    units = column[at / 3 * 3..at / 3 * 3 + 3].sum()
+    return (2 * totals[at / 3] * of_month + units) / (2 * units)
+  }
+
+  totals[totals.size - 1] / 3
+}
+
+test "whichever quarters were closed, a later month has the rate that the notes give" {
+  totals: List<Amount> = [1001, 703, 500]
+  var counts = List<Counts>()
+  for quarter in 0..3 {
+    counted = (each(0, 2 + quarter), each(0, 5 + quarter), each(0, 8 + quarter))
+    counts += List.filled_by(3, at => if at == quarter { counted } else { (0, 0, 0) })
+  }
+
+  month: Counts = (3, 11, 17)
+  expect spending(totals, counts + [month])[9] == later_by_the_notes(totals, counts, month)
+}

@@ -38,6 +38,15 @@ ln -s first.csv link.csv
 expect_exit 2 "$PROGRAM" quarters.csv months.csv --previous first.csv --save link.csv
 expect_text err 'would overwrite the input first.csv'
 
+ln months.csv other-name.csv
+expect_exit 2 "$PROGRAM" quarters.csv months.csv --save other-name.csv
+expect_text err 'would overwrite the input months.csv'
+
+if [ -w /dev/full ]; then
+  expect_exit 3 sh -c '"$PROGRAM" quarters.csv months.csv > /dev/full'
+  expect_text err 'the output is incomplete'
+fi
+
 expect_exit 2 "$PROGRAM" quarters.csv missing
 expect_text err 'no such file or folder'
 
