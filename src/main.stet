@@ -79,9 +79,7 @@ fn save(release: Release, output: cli.File, inputs: [cli.File]) {
     any io.save_or_print(path, _) returned _ { path == some(output.path()) }
   }
 
-  for at, input in inputs {
-    invariant every checked in inputs[..at] { is_other_file(output.path(), checked) }
-
+  for input in inputs {
     is_input = io.is_same_file(output.path(), input.path()) catch e {
       fail Failure.write_failed("the release wasn't saved: {e}")
     }
