@@ -195,6 +195,14 @@ test "a short history gets a caution, and an unused indicator is named" with sce
   })
 }
 
+test "twelve quarters need no caution" with scenarios {
+  with_example(() => {
+    write_file("q", example_quarters.utf8_lossy().lines()[..13].join("\n"))
+    report = run_command("q m").stdout
+    expect report.starts_with("Method: Chow-Lin\n") and not report.contains("Caution")
+  })
+}
+
 test "rho can be fixed, within its range" with scenarios {
   with_example(() => {
     expect run_command("q m --rho 0.081") == run_command("q m")

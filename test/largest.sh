@@ -1,6 +1,6 @@
 #!/bin/sh
 # Runs the longest history that the calendar allows, from 0000-01 to 9999-12, with the last quarter
-# unsurveyed. Then it checks the saved release against the totals.
+# unsurveyed. Then it checks the saved release against the totals, and the report against that.
 set -eu
 
 awk 'BEGIN {
@@ -36,3 +36,16 @@ $3 == "surveyed" {
 cmp quarters.csv sums.csv
 
 [ "$(grep provisional release.csv | cut -d, -f1 | tr '\n' ' ')" = '9999-10 9999-11 9999-12 ' ]
+
+# Prints the rows of the report's table with this title, without the commas in their numbers.
+table() { sed -n "/^$1/,/^\$/p" report.txt | grep '^[0-9]' | tr -d ,; }
+
+{
+  table 'Monthly spending' | awk '{ print $1 "," $2 ",surveyed,chow-lin" }'
+  table 'Provisional figures' | awk '{ print $1 "," $2 "," $4 ",chow-lin" }'
+} > printed.csv
+tail -n +2 release.csv | cmp - printed.csv
+
+paste -d, previous.csv release.csv | awk -F, '$2 != $6 { print $1, $2, $6 }' > changes.txt
+[ -s changes.txt ]
+table 'Revisions' | awk '{ print $1, $2, $3 }' | cmp - changes.txt
