@@ -32,7 +32,8 @@
 - A proportional provisional month is its hotel nights times the spending per night in the latest
   surveyed quarter that had any. If none had, the same goes for air arrivals and then cruise calls,
   and failing those it's a third of the last total, rounded down.
-- Indicators from before the first survey are ignored, and those months get no figures.
+- Indicators from before the first survey are ignored, and those months get no figures. Their rows
+  have to be well formed, but may skip or repeat a month.
 - Each run fits the whole history again, so a new survey usually revises every month a little.
 - A change of status alone is a revision, and so is a month that has gone ("withdrawn"). New months
   are only counted.

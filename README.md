@@ -29,24 +29,47 @@ output couldn't be written. NOTES.md has the finer rules.
 
 ## Precision
 The quarters add up exactly at any size. But the regression uses floating point, so the months are
-within a unit of exact Chow-Lin only for quarterly totals up to about 10^12. Past that the error grows
-with the totals: we measured 1.1 units near 7 × 10^13, 13 near 7 × 10^15 and about 1,000 near
+within a unit of exact Chow-Lin only for quarterly totals up to about 10^12. Past that the error
+grows with the totals: we measured 1.1 units near 7 × 10^13, 13 near 7 × 10^15 and about 1,000 near
 7 × 10^17. The limit is lower if one indicator almost repeats another. With hotel nights always
 within two of four times the arrivals, it's about 10^10. These limits are measured, not proved.
 
 ## What's proved, and what's tested
-Proved, whenever figures are produced, and whatever the regression returns:
+Proved of the figures, whenever there are any, and whatever the regression returns:
+- They come from just the rows that were read. No total or month is made up, repeated or dropped,
+  apart from months before the first survey.
 - The three months of each surveyed quarter add up exactly to its total, and no month is negative.
 - Every month after the last survey is marked provisional, and no other is.
-- If one of the regression's estimates rounds to a negative amount, the figures are proportional
-  allocation's. If none does, the method stays Chow-Lin.
-- Each month of the previous release is either unchanged or among the revisions, and each revision
-  is a real difference between the two releases.
+- The method is proportional allocation if there are under five quarters, or if one of the
+  regression's estimates is -0.5 or less. Otherwise it's Chow-Lin.
+- With Chow-Lin, each surveyed month is less than a unit from its share of the total by the rounded
+  estimates, and each provisional month is its rounded estimate.
+- With proportional allocation, each surveyed month is less than a unit from its share by hotel
+  nights (or if there were none, by air arrivals, then cruise calls, then evenly). If the last
+  surveyed quarter had hotel nights, provisional months are valued at its spending per night.
+- The revisions are just the months of the previous release that changed or went, each once and in
+  order. The counts of unchanged and new months are right.
+
+Proved of what's accepted and what's written:
+- Rows that were read are accepted, in any order, if they're complete and have no repeats. They give
+  figures if every total times every count fits in 64 bits and every estimate is below 9 × 10^18.
+  That the regression itself always finishes is only tested.
+- A run that succeeds prints the report on those figures, once. It begins with the method, and after
+  a switch, with the reason.
+- The tables are given one row for each month, with its figure and any provisional mark, and one for
+  each revision, with both figures and the change. The proof stops at those cells.
+- The text for `--save` has exactly those months, figures and marks, and the method.
+- No file is written but the one that `--save` names, and only after a check that it's none of the
+  inputs. That check is made on every run, and can't see a file that's swapped in just after it.
 
 Only tested:
 - That the regression is Chow-Lin's. It's compared with the textbook's matrix formulas on generated
-  data, both in floating point and to 90 digits.
-- Proportional allocation's choice of indicator, and its provisional figures.
-- Reading the files, accepting good data, and printing and saving the figures, including the notice
-  of a switch and the changes and percentages in the revisions.
-- That a save is all or nothing. That it doesn't overwrite an input is checked on every run.
+  data, both in floating point and to 90 digits. The choice of rho and of indicators is tested too.
+- Which month gets a unit that's left over, and provisional months after a last quarter with no
+  hotel nights.
+- Turning the command line and the files into rows, and refusing malformed ones.
+- Laying the cells out as tables, spelling months and quarters, the percentages and earlier statuses
+  in the revisions, the month and amount quoted for a switch, and the description of the fit.
+  Generated releases are run through the whole command, and the rules are checked on the text that
+  it prints and saves. So is the longest possible history.
+- That the text for `--save` reaches its file, all or nothing.

@@ -210,6 +210,8 @@ pub fn text(history: History, release: Release, comparison: Comparison?) -> Text
   proved require keeps_totals(release.figures, history)
     and marks_provisional(release.figures, history)
   claim names_method(result, release.method)
+
+  // No section is left out or cut short, so the claims on their rows are about the report.
   claim result
     == method_section(history, release)
       + "\n"
