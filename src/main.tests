@@ -184,6 +184,25 @@ test "a negative month switches the method, and the report says so" with scenari
   })
 }
 
+// A hurricane shuts the hotels in July, and they reopen in October. The quarter before had 243.62
+// of spending for each night.
+test "a nearly closed quarter doesn't set the rate for the months after it" with scenarios {
+  storm = "2026-07,40,6,30\n2026-08,0,0,0\n2026-09,0,0,0\n"
+  reopened = "2026-10,10346,6,51139\n2026-11,16186,15,82303\n"
+  total = each(300_000, 0)
+  provisional = """
+    2026-10  12,458,405  2026-Q4  provisional
+    2026-11  20,050,531  2026-Q4  provisional
+    """
+  with_example(() => {
+    write_file("q", example_quarters.utf8_lossy().cut_text("2026-Q3").0 + "2026-Q3,{total}\n")
+    write_file("m", example_months.utf8_lossy().cut_text("2026-07").0 + storm + reopened)
+    report = run_command("q m").stdout
+    expect report.starts_with("Method: proportional allocation\n")
+    expect report.split_text("\n\n").list()[2].lines()[2..] == provisional.lines()
+  })
+}
+
 test "a short history gets a caution, and an unused indicator is named" with scenarios {
   with_example(() => {
     write_file("q", example_quarters.utf8_lossy().lines()[..12].join("\n"))
