@@ -17,11 +17,13 @@ spec fn basis(history: History, at: Int) -> [Count; 3] {
   }
 }
 
-spec fn last_nights(history: History) -> Int {
-  at = 3 * (history.surveys.size - 1)
+// The hotel nights of the survey at this position.
+spec fn nights(history: History, at: Int) -> Int {
   months = history.months
-  months[at].hotel_nights + months[at + 1].hotel_nights + months[at + 2].hotel_nights
+  months[3 * at].hotel_nights + months[3 * at + 1].hotel_nights + months[3 * at + 2].hotel_nights
 }
+
+spec fn last_nights(history: History) -> Int { nights(history, history.surveys.size - 1) }
 
 // The amount is the nearest whole number to the fraction, and a half goes up.
 spec fn is_nearest(amount: Int, numerator: Int, denominator: Int) -> Bool {
@@ -54,6 +56,17 @@ pub spec fn is_proportional(figures: [Figure], history: History) -> Bool {
     and every at in 3 * history.surveys.size..figures.size {
       is_at_last_rate(figures[at].spending, history.months[at], history)
     }
+}
+
+// A provisional month is never more than the best surveyed quarter, unless it has more hotel nights
+// than any quarter had, or none had any.
+pub spec fn is_in_scale(figures: [Figure], history: History) -> Bool {
+  every at in 3 * history.surveys.size..figures.size {
+    needed = max(1, history.months[at].hotel_nights)
+    if any quarter in 0..history.surveys.size { nights(history, quarter) >= needed } {
+      any survey in history.surveys { figures[at].spending <= survey.spending }
+    }
+  }
 }
 
 // Spending follows the first of these that was counted at all.
@@ -140,6 +153,7 @@ fn allocate(history: History) -> Allocation {
 pub fn figures(history: History) -> List<Figure> {
   claim if is_modest(history) { succeeds }
   claim if succeeds { is_proportional(result, history) }
+  claim if succeeds { is_in_scale(result, history) }
   claim if succeeds {
     keeps_totals(result, history) and marks_provisional(result, history)
   }

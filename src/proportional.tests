@@ -1,4 +1,4 @@
-import ./samples { Counts, history_of }
+import ./samples { Counts, history_of, island }
 
 fn spending(totals: [Amount], counts: [Counts]) -> List<Int> {
   figures(history_of(totals, counts)).map(figure => figure.spending)
@@ -23,6 +23,33 @@ test "later months are valued at the last survey's spending per night" {
 test "after a closed quarter, later months use the last one that was open" {
   counts: List<Counts> = List.filled(3, (5, 5, 10)) + List.filled(3, (1, 0, 0)) + [(9, 9, 20)]
   expect spending([900, 0], counts) == [300, 300, 300, 0, 0, 0, 600]
+}
+
+// An open month has at least 20,000 hotel nights.
+type Handful = Int where 0 <= it <= 1000
+type Closure = Int where 1 <= it <= 3
+
+test "whatever a closure's surveys found, the months after it are valued like open ones" (
+  seed: u64,
+  closure: Closure,
+  closed_totals: [Amount; 3],
+  closed_counts: [(Handful, Handful, Handful); 9],
+) {
+  open = island(seed, 4, 3)
+  totals: List<Amount> = open.surveys.map(survey => survey.spending)
+  counts: List<Counts> = open.months.map(m => (m.air_arrivals, m.cruise_calls, m.hotel_nights))
+  closed: List<Counts> =
+    closed_counts[..3 * closure].map(((a, b, c)) => (Count(a), Count(b), Count(c)))
+  found = spending(totals + closed_totals[..closure], counts[..12] + closed + counts[12..])
+
+  for at, month in open.months[12..] {
+    at_open_rates = List.filled_by(4, quarter => {
+      totals[quarter] * month.hotel_nights / open.months_of(quarter).sum(m => m.hotel_nights)
+    })
+
+    amount = found[12 + closed.size + at]
+    expect at_open_rates.any(low => low <= amount) and at_open_rates.any(high => amount <= high + 1)
+  }
 }
 
 test "with no hotel nights in any survey, later months follow what there is" {

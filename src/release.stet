@@ -4,7 +4,7 @@ import time { YearMonth }
 import ./chow_lin { Fit, Model }
 import ./history { Amount, Count, History }
 import ./noise { Rho }
-import ./proportional { is_modest, is_proportional }
+import ./proportional { is_in_scale, is_modest, is_proportional }
 import ./series {
   Allocation, Figure, TooLarge, are_shares, keeps_totals, marks_provisional, quarter_spending,
 }
@@ -112,6 +112,8 @@ pub fn Release.new(history: History, fixed_rho: Rho?) -> Release {
       follows_fit(result, history, chow_lin.fit(history, fixed_rho))
     }
   }
+
+  claim if succeeds and result.method is :proportional(_) { is_in_scale(result.figures, history) }
 
   // Only a number that's too large is refused.
   claim if is_modest(history)
