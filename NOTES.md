@@ -3,6 +3,11 @@
 ## Open questions about the spec
 - **Proportional to what?** The spec doesn't say. We use hotel nights, since they count how long
   visitors stay as well as how many came.
+- **Which quarter values the provisional months, in proportional allocation?** The spec doesn't say.
+  We use the latest, but skip any with fewer hotel nights than a single provisional month, since a
+  nearly closed island's spending per night can be 0, or forty times the usual. A very quiet low
+  season is skipped too. If every surveyed quarter is that quiet, we use the busiest, with no
+  warning. The alternative is an average over the last year.
 - **How much switches after a negative month?** We switch the whole series, even if the negative
   month is a provisional one, so that a release never mixes two methods.
 - **What if there are too few quarters to fit the regression?** It has four coefficients, so it
@@ -30,7 +35,8 @@
 - In proportional allocation, a quarter with no hotel nights follows air arrivals, or failing those
   cruise calls, and otherwise is split evenly.
 - A proportional provisional month is its hotel nights times the spending per night in the latest
-  surveyed quarter that had any. If none had, the same goes for air arrivals and then cruise calls,
+  surveyed quarter that had any, and as many as each provisional month. If none had that many, it's
+  the latest of the busiest. If none had any, the same goes for air arrivals and then cruise calls,
   and failing those it's a third of the last total, rounded down.
 - Indicators from before the first survey are ignored, and those months get no figures. Their rows
   have to be well formed, but may skip or repeat a month.

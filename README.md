@@ -45,8 +45,11 @@ Proved of the figures, whenever there are any, and whatever the regression retur
 - With Chow-Lin, each surveyed month is less than a unit from its share of the total by the rounded
   estimates, and each provisional month is its rounded estimate.
 - With proportional allocation, each surveyed month is less than a unit from its share by hotel
-  nights (or if there were none, by air arrivals, then cruise calls, then evenly). If the last
-  surveyed quarter had hotel nights, provisional months are valued at its spending per night.
+  nights (or if there were none, by air arrivals, then cruise calls, then evenly).
+- With proportional allocation, if any surveyed quarter had hotel nights, provisional months are
+  valued at one quarter's spending per night. It's the latest with as many nights as each of those
+  months, or failing that the busiest. So a provisional month is never more than the best quarter,
+  unless it has more nights than any quarter had.
 - The revisions are just the months of the previous release that changed or went, each once and in
   order. The counts of unchanged and new months are right.
 
@@ -65,8 +68,8 @@ Proved of what's accepted and what's written:
 Only tested:
 - That the regression is Chow-Lin's. It's compared with the textbook's matrix formulas on generated
   data, both in floating point and to 90 digits. The choice of rho and of indicators is tested too.
-- Which month gets a unit that's left over, and provisional months after a last quarter with no
-  hotel nights.
+- Which month gets a unit that's left over, and proportional provisional months if no surveyed
+  quarter had hotel nights.
 - Turning the command line and the files into rows, and refusing malformed ones.
 - Laying the cells out as tables, spelling months and quarters, the percentages and earlier statuses
   in the revisions, the month and amount quoted for a switch, and the description of the fit.

@@ -23,19 +23,35 @@ spec fn nights(history: History, at: Int) -> Int {
   months[3 * at].hotel_nights + months[3 * at + 1].hotel_nights + months[3 * at + 2].hotel_nights
 }
 
-spec fn last_nights(history: History) -> Int { nights(history, history.surveys.size - 1) }
+// The survey had hotel nights, and as many as any later month, or else as many as any survey.
+spec fn is_busy_enough(history: History, at: Int) -> Bool {
+  nights(history, at) > 0
+    and ((every later in 3 * history.surveys.size..history.months.size {
+      history.months[later].hotel_nights <= nights(history, at)
+    }) or every other in 0..history.surveys.size { nights(history, other) <= nights(history, at) })
+}
+
+spec fn sets_rate(history: History, at: Int) -> Bool {
+  is_busy_enough(history, at)
+    and every later in at + 1..history.surveys.size { not is_busy_enough(history, later) }
+}
+
+spec fn has_nights(history: History) -> Bool {
+  any at in 0..history.surveys.size { nights(history, at) > 0 }
+}
 
 // The amount is the nearest whole number to the fraction, and a half goes up.
 spec fn is_nearest(amount: Int, numerator: Int, denominator: Int) -> Bool {
   -denominator < 2 * (amount * denominator - numerator) <= denominator
 }
 
-// The amount is the month's hotel nights at the last survey's spending per night. This allows any
-// amount if that quarter had no nights.
-spec fn is_at_last_rate(amount: Int, month: Activity, history: History) -> Bool {
-  spending = history.surveys[history.surveys.size - 1].spending
-  last_nights(history) == 0
-    or is_nearest(amount, spending * month.hotel_nights, last_nights(history))
+// The amount is the month's hotel nights at the spending per night of the latest survey that was
+// busy enough. This allows any amount if no survey had any nights.
+spec fn is_at_latest_rate(amount: Int, month: Activity, history: History) -> Bool {
+  not has_nights(history) or any at, survey in history.surveys {
+    sets_rate(history, at)
+      and is_nearest(amount, survey.spending * month.hotel_nights, nights(history, at))
+  }
 }
 
 // No total times any count is too large to hold.
@@ -54,7 +70,7 @@ pub spec fn is_proportional(figures: [Figure], history: History) -> Bool {
       are_shares(quarter_spending(figures, at), survey.spending, basis(history, at))
     })
     and every at in 3 * history.surveys.size..figures.size {
-      is_at_last_rate(figures[at].spending, history.months[at], history)
+      is_at_latest_rate(figures[at].spending, history.months[at], history)
     }
 }
 
@@ -86,25 +102,48 @@ fn weight(history: History, at: Size) -> Count {
 // What later months are valued at: a survey's spending, for each unit of an indicator.
 data Rate { indicator: Indicator, spending: Amount, units: i128 }
 
-// This skips quarters with no hotel nights, since a closed island says nothing about what visitors
-// will spend when it opens again.
-fn latest_rate(history: History) -> Rate? {
+// A quarter is skipped if a single later month outdoes it, since a closed or nearly closed island
+// says nothing about what visitors will spend when it opens again. The busiest is never skipped.
+fn rate_by(indicator: Indicator, history: History) -> Rate? {
   claim if result is some(rate) {
     rate.units > 0 and any survey in history.surveys { survey.spending == rate.spending }
   }
 
-  claim if last_nights(history) > 0 {
-    result is some(rate)
-      and rate.indicator == :hotel_nights
-      and rate.units == last_nights(history)
-      and rate.spending == history.surveys[history.surveys.size - 1].spending
+  claim if indicator == :hotel_nights and has_nights(history) {
+    result is some(rate) and rate.indicator == :hotel_nights and any at, survey in history.surveys {
+      sets_rate(history, at)
+        and rate.units == nights(history, at)
+        and rate.spending == survey.spending
+    }
   }
 
-  for indicator in preferred {
-    for at, survey in reverse history.surveys {
-      units = history.months_of(at).sum(month => i128(month.count(indicator)))
-      if units > 0 { return Rate { indicator, spending: survey.spending, units } }
+  units = List.filled_by(history.surveys.size, at => {
+    history.months_of(at).sum(month => i128(month.count(indicator)))
+  })
+
+  later = history.months[3 * history.surveys.size..].map(month => i128(month.count(indicator)))
+  needed = max(1, min(later.max() else 0, units.max() else panic("there's a survey")))
+  prove if indicator == :hotel_nights {
+    every at, count in units { count == nights(history, at) }
+  }
+
+  prove if indicator == :hotel_nights {
+    every at in 3 * history.surveys.size..history.months.size {
+      later[at - 3 * history.surveys.size] == history.months[at].hotel_nights
     }
+  }
+
+  prove if indicator == :hotel_nights {
+    every at, count in units { (count >= needed) == is_busy_enough(history, at) }
+  }
+
+  at = try units.find_last_where(count => count >= needed)
+  Rate { indicator, spending: history.surveys[at].spending, units: units[at] }
+}
+
+fn latest_rate(history: History) -> Rate? {
+  for indicator in preferred {
+    if rate_by(indicator, history) is some(rate) { return rate }
   }
 
   none
@@ -135,7 +174,7 @@ fn allocate(history: History) -> Allocation {
 
   claim if succeeds {
     every at, amount in result.provisional {
-      is_at_last_rate(amount, history.months[3 * history.surveys.size + at], history)
+      is_at_latest_rate(amount, history.months[3 * history.surveys.size + at], history)
     }
   }
 

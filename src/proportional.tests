@@ -25,6 +25,13 @@ test "after a closed quarter, later months use the last one that was open" {
   expect spending([900, 0], counts) == [300, 300, 300, 0, 0, 0, 600]
 }
 
+test "a quarter is skipped once a later month has more nights, unless it's the busiest" {
+  counts: List<Counts> = List.filled(3, (0, 0, 20)) + List.filled(3, (0, 0, 10)) + [(0, 0, 1)]
+  expect spending([600, 900], counts + [(0, 0, 30)])[6..] == [30, 900]
+  expect spending([600, 900], counts + [(0, 0, 31)])[6..] == [10, 310]
+  expect spending([600, 900], counts + [(0, 0, 61)])[6..] == [10, 610]
+}
+
 // An open month has at least 20,000 hotel nights.
 type Handful = Int where 0 <= it <= 1000
 type Closure = Int where 1 <= it <= 3
@@ -63,14 +70,17 @@ test "the largest numbers don't overflow" {
   expect spending([most], [(0, 0, 1), (0, 0, 0), (0, 0, 0), (0, 0, 2)]) fails TooLarge { .. }
 }
 
-// NOTES.md's rule for a provisional month. The claims leave out the case of a closed last quarter.
+// NOTES.md's rule for a provisional month. The claims leave out a history with no hotel nights.
 fn later_by_the_notes(totals: [Amount], counts: [Counts], month: Counts) -> Int {
   for choice in 0..3 {
     of_month = [month.2, month.0, month.1][choice]
     column = counts.map(((arrivals, calls, nights)) => [nights, arrivals, calls][choice])
-    at = column.find_last_where(count => count > 0) else continue
-    units = column[at / 3 * 3..at / 3 * 3 + 3].sum()
-    return (2 * totals[at / 3] * of_month + units) / (2 * units)
+    units = column.chunks(3).map(quarter => quarter.sum())
+    if units.sum() == 0 { continue }
+    at = units.find_last_where(count => count > 0 and count >= of_month)
+      else units.find_last_where(count => count == units.max())
+      else panic("some quarter is the busiest")
+    return (2 * totals[at] * of_month + units[at]) / (2 * units[at])
   }
 
   totals[totals.size - 1] / 3
@@ -86,4 +96,18 @@ test "whichever quarters were closed, a later month has the rate that the notes 
 
   month: Counts = (3, 11, 17)
   expect spending(totals, counts + [month])[9] == later_by_the_notes(totals, counts, month)
+}
+
+type Small = Int where 0 <= it <= 4
+
+test "so it does for any counts, of any one indicator" (quarters: [Small; 4], later: Small) {
+  totals: List<Amount> = [1001, 703, 500, 97]
+  (arrivals, calls, nights) = each((1, 0, 0), (0, 1, 0), (0, 0, 1))
+  var counts = List<Counts>()
+  for count in quarters {
+    counts += [(0, 0, 0), (count * arrivals, count * calls, count * nights), (0, 0, 0)]
+  }
+
+  month: Counts = (later, later, later)
+  expect spending(totals, counts + [month])[12] == later_by_the_notes(totals, counts, month)
 }
