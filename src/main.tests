@@ -82,6 +82,14 @@ test "a bad total is refused, with its line" with scenarios {
   })
 }
 
+// A spreadsheet's export often has empty columns at the end, which such a number spills into.
+test "a number with thousands separators is refused, even beside spare columns" with scenarios {
+  with_tool(() => {
+    write_file("q", "quarter,spending,,\n2026-Q1,42,952,884\n")
+    expect run_command("q m") == refused(1, "q: column 3 has a value but no heading, on line 2")
+  })
+}
+
 test "missing indicators are refused, and aren't taken as 0" with scenarios {
   with_tool(() => {
     write_file("m", four_months.replace(",40", ","))
