@@ -90,6 +90,39 @@ test "a number with thousands separators is refused, even beside spare columns" 
   })
 }
 
+// The line with one more cell, which is put at this position.
+fn with_cell(line: Str, at: Int, cell: Str) -> Text {
+  var cells = line.split(',').map(part => "{part}")
+  cells.insert(at, cell)
+  cells.join(",")
+}
+
+test "in any file, a column with no heading changes nothing or is refused" with scenarios {
+  (name, contents) = each(("q", one_quarter), ("m", four_months), ("previous", saved_release))
+  lines = contents.lines()
+  column = each(0..=lines[0].split(',').count())
+  heading = each("", " ")
+  row = each(1..lines.size)
+  cell = each("", " ", "000")
+  widened = List.filled_by(lines.size, at => {
+    with_cell(lines[at], column, if at == 0 { heading } else if at == row { cell } else { "" })
+  })
+
+  with_tool(() => {
+    write_file("previous", saved_release)
+    plain = run_command("q m --previous previous")
+    write_file(name, widened.join("\n"))
+
+    // R and pandas number their rows in a first column, which no number can spill into.
+    expect run_command("q m --previous previous")
+      == if cell.is_blank() or column == 0 {
+        plain
+      } else {
+        refused(1, "{name}: column {column + 1} has a value but no heading, on line {row + 1}")
+      }
+  })
+}
+
 test "missing indicators are refused, and aren't taken as 0" with scenarios {
   with_tool(() => {
     write_file("m", four_months.replace(",40", ","))
