@@ -43,6 +43,8 @@
 - Each run fits the whole history again, so a new survey usually revises every month a little.
 - A change of status alone is a revision, and so is a month that has gone ("withdrawn"). New months
   are only counted.
+- Other columns are ignored. But one with no heading has to be empty, unless it's before the first
+  heading, since its value may be the rest of a number such as 82,303.
 - A previous release is refused if it's empty, or skips or repeats a month.
 - The release is saved before the report is printed, and nothing is printed if saving fails.
 - A figure has to fit in a signed 64-bit number. A larger estimate is refused as bad data.

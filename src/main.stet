@@ -43,9 +43,32 @@ fn Options.inputs(self) -> List<cli.File> {
 // The ways that a run can fail. Each one holds the message for the user.
 type Failure = bad_data(Text) | read_failed(Text) | overwrites_input(Text) | write_failed(Text)
 
+data StrayValue { column: Int, line: Int }
+
+StrayValue is Shown {
+  fn text(self) -> Text {
+    "column {@column} has a value but no heading, on line {@line}"
+  }
+}
+
+// A value with no heading may be the rest of a number that was split at its commas, as in 82,303.
+// Nothing can spill into the columns before the first heading, which often number the rows.
+fn refuse_stray_values(text: Str) {
+  var reader = csv.named_reader(text, ',')
+  first = reader.names.find_where(name => not name.is_blank()) else return
+  while reader.next() {
+    for at in first..reader.names.size {
+      if reader.names[at].is_blank() and not reader.row[at].is_blank() {
+        fail StrayValue { column: at + 1, line: reader.line }
+      }
+    }
+  }
+}
+
 fn read_rows<Row: csv.Csv + Owned>(file: cli.File) -> List<Row> {
   bytes = io.read(file.path()) catch e { fail Failure.read_failed("{e}") }
   text = bytes.utf8() else fail Failure.bad_data("{file.text()}: the text isn't UTF-8")
+  refuse_stray_values(text) catch e { fail Failure.bad_data("{file.text()}: {e}") }
   csv.decode<Row>(text, ',', csv.RecordOptions { trim_cells: true }) catch e {
     fail Failure.bad_data("{file.text()}: {e}")
   }
