@@ -12,6 +12,18 @@
   month is a provisional one, so that a release never mixes two methods.
 - **What if there are too few quarters to fit the regression?** It has four coefficients, so it
   needs five. With fewer, we allocate proportionally and say so, and don't refuse.
+- **Should doubtful but well-formed input be refused?** We accept each of these with no warning,
+  since refusing it would turn away some good files too.
+  - A last line with no line ending. If the file was cut short, 42952884 can be read as 42952.
+  - A number split into a column with a heading that we don't use, as in `2026-Q3,42,952` under
+    `quarter,spending,note`. It's read as 42.
+  - A last month whose year is mistyped as one before the first survey. It gets no figure.
+  - A previous release that has lost its last rows. Those months count as new, and not as revised.
+- **May `--save` replace a published release?** It replaces any file that isn't an input of that
+  run, and lists no revisions unless `--previous` is given. It could refuse a name that's taken.
+- **Should an indicator that nearly repeats another be left out?** We keep it. So if hotel nights
+  are worked out as arrivals times an average stay, the regression fits their rounding errors. In
+  the example's first six quarters, that moves a month by 6%.
 
 ## Rules that must always hold
 1. The three months of each surveyed quarter add up exactly to its total, in whole currency units.

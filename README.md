@@ -32,7 +32,8 @@ The quarters add up exactly at any size. But the regression uses floating point,
 within a unit of exact Chow-Lin only for quarterly totals up to about 10^12. Past that the error
 grows with the totals: we measured 1.1 units near 7 × 10^13, 13 near 7 × 10^15 and about 1,000 near
 7 × 10^17. The limit is lower if one indicator almost repeats another. With hotel nights always
-within two of four times the arrivals, it's about 10^10. These limits are measured, not proved.
+within two of four times the arrivals, it's about 10^10 for under 10,000 arrivals a month. With more
+arrivals we measured 1.4 units there. These limits are measured, not proved.
 
 ## What's proved, and what's tested
 Proved of the figures, whenever there are any, and whatever the regression returns:
@@ -54,23 +55,25 @@ Proved of the figures, whenever there are any, and whatever the regression retur
   order. The counts of unchanged and new months are right.
 
 Proved of what's accepted and what's written:
-- Rows that were read are accepted, in any order, if they're complete and have no repeats. They give
-  figures if every total times every count fits in 64 bits and every estimate is below 9 × 10^18.
-  That the regression itself always finishes is only tested.
+- Rows that were read pass the checks, in any order, if they're complete and have no repeats. They
+  give figures if every total times every count fits in 64 bits and every estimate is below
+  9 × 10^18. That the regression always finishes, and that the command refuses nothing else, is
+  only tested.
 - A run that succeeds prints the report on those figures, once. It begins with the method, and after
   a switch, with the reason.
 - The tables are given one row for each month, with its figure and any provisional mark, and one for
   each revision, with both figures and the change. The proof stops at those cells.
 - The text for `--save` has exactly those months, figures and marks, and the method.
 - No file is written but the one that `--save` names, and only after a check that it's none of the
-  inputs. That check is made on every run, and can't see a file that's swapped in just after it.
+  inputs. That check is made on every run. It can't see a file that's swapped in just after it, or
+  one that reaches the command through a pipe.
 
 Only tested:
 - That the regression is Chow-Lin's. It's compared with the textbook's matrix formulas on generated
   data, both in floating point and to 90 digits. The choice of rho and of indicators is tested too.
 - Which month gets a unit that's left over, and proportional provisional months if no surveyed
   quarter had hotel nights.
-- Turning the command line and the files into rows, and refusing malformed ones.
+- Turning the command line and the files into rows, refusing malformed ones, and the exit codes.
 - Laying the cells out as tables, spelling months and quarters, the percentages and earlier statuses
   in the revisions, the month and amount quoted for a switch, and the description of the fit.
   Generated releases are run through the whole command, and the rules are checked on the text that
