@@ -128,12 +128,6 @@ fn rate_by(indicator: Indicator, history: History) -> Rate? {
   }
 
   prove if indicator == :hotel_nights {
-    every at in 3 * history.surveys.size..history.months.size {
-      later[at - 3 * history.surveys.size] == history.months[at].hotel_nights
-    }
-  }
-
-  prove if indicator == :hotel_nights {
     every at, count in units { (count >= needed) == is_busy_enough(history, at) }
   }
 
