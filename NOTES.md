@@ -1,62 +1,82 @@
 # Notes
 
 ## Open questions about the spec
-- **Proportional to what?** The spec doesn't say. We use hotel nights, since they count how long
-  visitors stay as well as how many came.
-- **Which quarter values the provisional months, in proportional allocation?** The spec doesn't say.
-  We use the latest, but skip any with fewer hotel nights than a single provisional month, since a
-  nearly closed island's spending per night can be 0, or forty times the usual. A very quiet low
-  season is skipped too. If every surveyed quarter is that quiet, we use the busiest, with no
-  warning. The alternative is an average over the last year.
-- **How much switches after a negative month?** We switch the whole series, even if the negative
-  month is a provisional one, so that a release never mixes two methods.
-- **What if there are too few quarters to fit the regression?** It has four coefficients, so it
-  needs five. With fewer, we allocate proportionally and say so, and don't refuse.
-- **Should doubtful but well-formed input be refused?** We accept each of these with no warning,
-  since refusing it would turn away some good files too.
-  - A last line with no line ending. If the file was cut short, 42952884 can be read as 42952.
-  - A number split into a column with a heading that we don't use, as in `2026-Q3,42,952` under
-    `quarter,spending,note`. It's read as 42.
-  - A last month whose year is mistyped as one before the first survey. It gets no figure.
-  - A previous release that has lost its last rows. Those months count as new, and not as revised.
-- **May `--save` replace a published release?** It replaces any file that isn't an input of that
-  run, and lists no revisions unless `--previous` is given. It could refuse a name that's taken.
-- **Should an indicator that nearly repeats another be left out?** We keep it. So if hotel nights
-  are worked out as arrivals times an average stay, the regression fits their rounding errors. In
-  the example's first six quarters, that moves a month by 6%.
+- **Do quarters that are added to the front become final if every final quarter is reopened?** Say
+  that the previous release began with 2025-Q1, which was final, and this run adds 2024 and has
+  `--reopen 2025-Q1`. We make 2024 final, since it's before a quarter that was final, and isn't
+  reopened itself. To keep it open, reopen from 2024-Q1.
 
 ## Rules that must always hold
-1. The three months of each surveyed quarter add up exactly to its total, in whole currency units.
-2. Every month after the last survey is marked provisional, and no other month is.
-3. No month's spending is negative. If the regression gives a negative month, the figures come from
-   proportional allocation, and the report says so.
-4. Otherwise the figures are Chow-Lin's, apart from rounding, whose size README.md gives.
+1. The three months of each surveyed quarter, final or not, add up exactly to its current total, in
+   whole currency units.
+2. Every month after the last survey is marked provisional, and is never final. No other month is
+   provisional.
+3. No month's spending is negative. If the regression gives a negative month that isn't carried
+   over, all the months that aren't carried come from proportional allocation, and the report says
+   so.
+4. Otherwise those months are Chow-Lin's, apart from rounding, whose size README.md gives.
 5. No figure changes or disappears between two releases without showing in the revisions.
 6. Missing, repeated or malformed data is refused and never guessed at, and no input is overwritten.
+7. A final month stays final, at the same figure, from one release to the next, unless it's
+   reopened, or its quarter's total was corrected and the report says so.
 
 ## Other rules
+### Final quarters
+- `--final` has to name a surveyed quarter (exit 2), and makes every quarter through it final. So is
+  each quarter that's final in the previous release, and any before it. An earlier `--final` undoes
+  nothing.
+- A final quarter is carried over if the previous release has all three of its months as surveyed or
+  final. Otherwise it takes this run's figures.
+- A carried quarter keeps its published figures. If they miss its total, it's corrected: the total
+  is shared in proportion to them (evenly, if all were 0), by largest remainder, with a tie to the
+  earlier month.
+- A carried month is saved with its previous method, or with `unknown` unless that was exactly
+  `chow-lin` or `proportional`. Every other month has this run's method.
+- The regression is fitted to every quarter, but its estimate for a carried month is ignored, even
+  if it's negative or too large.
+- `--reopen` needs `--previous` (exit 2), and may name any quarter. That one and all later ones lose
+  their final status and aren't carried over, though `--final` makes them final again.
+- A final month of the previous release that isn't reopened has to be in a surveyed quarter (exit 1,
+  naming the first that isn't).
+- The previous release's final months have to be whole quarters, unbroken from its first month, even
+  if they're reopened (exit 1, naming the file).
+- If any month is final, the report says through which quarter, counts the carried months (corrected
+  ones too) and those of them that are proportional, and has a line for each corrected quarter.
+
+### The figures
 - The regression has a constant. Rho is the likeliest of 0, 0.001, … 0.999, or 0 if the fit is exact.
 - An indicator is left out, and the report says so, if its quarterly sums don't vary or are a linear
   combination of those before it, in the order air arrivals, cruise calls, hotel nights.
-- For those two rules, "exact" and "a linear combination" mean to one part in ten million.
+- For those two rules, "exact" and "a linear combination" mean to one part in ten million. So an
+  indicator that only nearly repeats another is kept.
+- With fewer than five quarters there's no regression. The figures are proportional, and the report
+  says so.
 - A fit to fewer than 12 quarters is printed with a caution.
-- A month counts as negative if it rounds to -1 or less. One that rounds to 0 is 0.
+- A month counts as negative if it rounds to -1 or less. One that rounds to 0 is 0. A negative
+  provisional month switches the method too. The report quotes the first that isn't carried over.
 - If a quarter's rounded estimates miss its total by a unit, the largest month takes that up. Of
   months that are equally large once rounded, the earliest gains a unit and the latest loses one.
 - Proportional shares are rounded by largest remainder, and a tie goes to the earlier month.
-- In proportional allocation, a quarter with no hotel nights follows air arrivals, or failing those
-  cruise calls, and otherwise is split evenly.
+- Proportional allocation follows hotel nights. A quarter with none follows air arrivals, or failing
+  those cruise calls, and otherwise is split evenly.
 - A proportional provisional month is its hotel nights times the spending per night in the latest
   surveyed quarter that had any, and as many as each provisional month. If none had that many, it's
-  the latest of the busiest. If none had any, the same goes for air arrivals and then cruise calls,
-  and failing those it's a third of the last total, rounded down.
+  the latest of the busiest, with no warning. If none had any, the same goes for air arrivals and
+  then cruise calls, and failing those it's a third of the last total, rounded down.
 - Indicators from before the first survey are ignored, and those months get no figures. Their rows
   have to be well formed, but may skip or repeat a month.
-- Each run fits the whole history again, so a new survey usually revises every month a little.
-- A change of status alone is a revision, and so is a month that has gone ("withdrawn"). New months
-  are only counted.
+- Each run fits the whole history again, so a new survey usually revises every month that isn't
+  carried over.
+- A figure has to fit in a signed 64-bit number. A larger estimate is refused as bad data.
+
+### Revisions and files
+- A change of status alone is a revision, and so is a month that has gone ("withdrawn"). A change of
+  method alone isn't. New months are only counted.
 - Other columns are ignored. But one with no heading has to be empty, unless it's before the first
   heading, since its value may be the rest of a number such as 82,303.
 - A previous release is refused if it's empty, or skips or repeats a month.
 - The release is saved before the report is printed, and nothing is printed if saving fails.
-- A figure has to fit in a signed 64-bit number. A larger estimate is refused as bad data.
+- `--save` replaces any file that isn't an input of that run, even a published release.
+- Doubtful but well-formed input is accepted with no warning: a last line with no line ending, a
+  number split into a named column that isn't used, a last month whose year is mistyped as one
+  before the first survey, and a previous release that has lost its last rows.
