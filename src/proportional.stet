@@ -158,7 +158,7 @@ fn Rate.value(self, month: Activity) -> Amount {
 
 fn allocate(history: History) -> Allocation {
   claim if is_modest(history) { succeeds }
-  claim if succeeds { result.fits(history) }
+  claim if succeeds { result.fits(history) and result.method is :proportional }
   claim if succeeds {
     every at in 0..history.surveys.size {
       [result.weights[3 * at], result.weights[3 * at + 1], result.weights[3 * at + 2]]
@@ -180,7 +180,8 @@ fn allocate(history: History) -> Allocation {
     List.filled(later.size, history.surveys[history.surveys.size - 1].spending / 3)
   }
 
-  Allocation { weights: List.filled_by(surveyed, at => weight(history, at)), provisional }
+  weights = List.filled_by(surveyed, at => weight(history, at))
+  Allocation { method: :proportional, weights, provisional }
 }
 
 pub fn figures(history: History) -> List<Figure> {

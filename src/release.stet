@@ -59,7 +59,7 @@ fn is_negative(estimate: F64) -> Bool { estimate <= -0.5 }
 // A quarter's rounded estimates can miss its total by a unit, which using them as weights mends.
 fn rounded(history: History, estimates: [F64]) -> Allocation {
   require estimates.size == history.months.size
-  claim if succeeds { result.fits(history) }
+  claim if succeeds { result.fits(history) and result.method is :chow_lin }
   claim if succeeds {
     (every at, weight in result.weights { weight == whole_units(estimates[at]) })
       and every at, amount in result.provisional {
@@ -77,6 +77,7 @@ fn rounded(history: History, estimates: [F64]) -> Allocation {
 
   surveyed = 3 * history.surveys.size
   Allocation {
+    method: :chow_lin,
     weights: amounts[..surveyed].map(amount => Count(amount)),
     provisional: amounts[surveyed..],
   }
@@ -101,8 +102,16 @@ fn from_fit(history: History, fit: Fit) -> Release {
   Release { method: :chow_lin(fit.model), figures }
 }
 
+// Each figure has the name of the release's method.
+spec fn labels_figures(release: Release) -> Bool {
+  every figure in release.figures {
+    figure.method == if release.method is :chow_lin(_) { :chow_lin } else { :proportional }
+  }
+}
+
 // If `fixed_rho` is none, it's estimated.
 pub fn Release.new(history: History, fixed_rho: Rho?) -> Release {
+  claim if succeeds { labels_figures(result) }
   claim if succeeds { keeps_totals(result.figures, history) }
   claim if succeeds { marks_provisional(result.figures, history) }
   claim if succeeds {
@@ -126,29 +135,33 @@ pub fn Release.new(history: History, fixed_rho: Rho?) -> Release {
   from_fit(history, chow_lin.fit(history, fixed_rho))
 }
 
-spec fn csv_line(figure: Figure, method: Method) -> [u8] {
+spec fn csv_line(figure: Figure) -> [u8] {
   status = if figure.status is :provisional { "provisional" } else { "surveyed" }
-  name = if method is :proportional(_) { "proportional" } else { "chow-lin" }
+  name = match figure.method {
+    :chow_lin => "chow-lin"
+    :proportional => "proportional"
+    :unknown => "unknown"
+  }
+
   "{figure.month},{figure.spending},{status},{name}\n".bytes
 }
 
 // Each row names the method too, so that a switch shows in a file that's passed on by itself.
 pub fn Release.csv_text(self) -> Text {
-  claim result
-    == "month,spending,status,method\n" + @figures.flat_map(figure => csv_line(figure, @method))
-
-  method = match @method {
-    :chow_lin(_) => "chow-lin"
-    :proportional(_) => "proportional"
-  }
+  claim result == "month,spending,status,method\n" + @figures.flat_map(figure => csv_line(figure))
 
   var writer = csv.Writer.for_programs(',', line_ending: :lf)
   writer.write_row(["month", "spending", "status", "method"])
   for at, figure in @figures {
     invariant writer.pending_text()
-      == "month,spending,status,method\n" + @figures[..at].flat_map(done => csv_line(done, @method))
+      == "month,spending,status,method\n" + @figures[..at].flat_map(done => csv_line(done))
 
-    writer.write_row(["{figure.month}", "{figure.spending}", figure.status.name, method])
+    writer.write_row([
+      "{figure.month}",
+      "{figure.spending}",
+      figure.status.name,
+      figure.method.label,
+    ])
   }
 
   writer.take_text()

@@ -21,6 +21,12 @@ test "a change of spending or of status is a revision, and a new month isn't" {
   expect compare(previous, current) == Comparison { revisions, unchanged: 1, added: 1 }
 }
 
+test "a change of method alone isn't a revision" {
+  previous = Published([Figure { ..figure(0, 5), method: :proportional }])
+  current = Published([Figure { ..figure(0, 5), method: :chow_lin }])
+  expect compare(previous, current) == Comparison { revisions: [], unchanged: 1, added: 0 }
+}
+
 test "months that have gone from either end are listed" {
   previous = Published([figure(0, 5), figure(1, 6), figure(2, 7)])
   gone = [figure(0, 5), figure(2, 7)].map(before => Revision { before, after: none })

@@ -5,7 +5,30 @@ import ./history { Amount, Count, History }
 
 pub type Status = surveyed | provisional
 
-pub data Figure { month: YearMonth, spending: Amount, status: Status }
+pub table MethodName | label: Str {
+  chow_lin           | "chow-lin"
+  proportional       | "proportional"
+  unknown            | "unknown"
+}
+
+pub MethodName is Shown {
+  fn text(self) -> Text { @label }
+}
+
+// A previous release may have been made by other means, so no name is refused.
+pub MethodName is FromText {
+  fn read(text: Str) -> MethodName? {
+    MethodName.all.first_where(method => method.label == text) else :unknown
+  }
+}
+
+pub data Figure {
+  month: YearMonth,
+  spending: Amount,
+  status: Status,
+  method: MethodName = :unknown,
+}
+
 pub Figure is csv.Csv { is_saved = true }
 
 // There's a figure for each month of the history, and each survey's three add up to its total.
@@ -30,7 +53,7 @@ pub spec fn marks_provisional(figures: [Figure], history: History) -> Bool {
 
 // What a method decides. Each surveyed month has a weight, by which it shares its quarter's total,
 // and each later month has an amount.
-pub data Allocation { weights: List<Count>, provisional: List<Amount> }
+pub data Allocation { method: MethodName, weights: List<Count>, provisional: List<Amount> }
 
 pub fn Allocation.fits(self, history: History) -> Bool {
   @weights.size == 3 * history.surveys.size
@@ -85,6 +108,7 @@ pub fn figures(history: History, allocation: Allocation) -> List<Figure> {
   require allocation.fits(history)
   claim keeps_totals(result, history)
   claim marks_provisional(result, history)
+  claim every figure in result { figure.method == allocation.method }
   claim every at, survey in history.surveys {
     are_shares(quarter_spending(result, at), survey.spending, [
       allocation.weights[3 * at],
@@ -97,7 +121,7 @@ pub fn figures(history: History, allocation: Allocation) -> List<Figure> {
     result[3 * history.surveys.size + at].spending == amount
   }
 
-  weights = allocation.weights
+  (method, weights) = (allocation.method, allocation.weights)
   shares = List.filled_by(history.surveys.size, at => {
     split(history.surveys[at].spending, [weights[3 * at], weights[3 * at + 1], weights[3 * at + 2]])
   })
@@ -105,9 +129,10 @@ pub fn figures(history: History, allocation: Allocation) -> List<Figure> {
   List.filled_by(history.months.size, at => {
     month = history.months[at].month
     if at < weights.size {
-      Figure { month, spending: shares[at / 3][at % 3], status: :surveyed }
+      Figure { month, spending: shares[at / 3][at % 3], status: :surveyed, method }
     } else {
-      Figure { month, spending: allocation.provisional[at - weights.size], status: :provisional }
+      spending = allocation.provisional[at - weights.size]
+      Figure { month, spending, status: :provisional, method }
     }
   })
 }
