@@ -380,8 +380,12 @@ test "a previous release that's empty, has a gap or is malformed is refused" wit
     ("2026-01,-1,surveyed\n", "spending: can't be negative, on line 2"),
     ("2026-01,,surveyed\n", "spending: is empty, but must be a whole number, on line 2"),
     (
-      "2026-01,1,final\n",
-      "status: must be one of the allowed values (surveyed, provisional), on line 2",
+      "2026-01,1,settled\n",
+      "status: must be one of the allowed values (surveyed, provisional, final), on line 2",
+    ),
+    (
+      "2025-01,1000,final\n2025-02,2000,final\n2025-03,3000,surveyed\n",
+      "the final months aren't whole quarters, running unbroken from the first month",
     ),
   )
   with_tool(() => {

@@ -136,7 +136,12 @@ pub fn Release.new(history: History, fixed_rho: Rho?) -> Release {
 }
 
 spec fn csv_line(figure: Figure) -> [u8] {
-  status = if figure.status is :provisional { "provisional" } else { "surveyed" }
+  status = match figure.status {
+    :surveyed => "surveyed"
+    :provisional => "provisional"
+    :final => "final"
+  }
+
   name = match figure.method {
     :chow_lin => "chow-lin"
     :proportional => "proportional"

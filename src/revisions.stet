@@ -3,14 +3,22 @@ import time { YearMonth }
 import ./calendar { month_at, month_serial }
 import ./series { Figure }
 
-// A release's figures: at least one, in order, with no month missing or repeated.
-pub type Published { pub readonly figures: List<Figure> }
+// A release's figures: at least one, in order, with no month missing or repeated. The final months
+// come first, and are whole quarters.
+pub type Published { pub readonly figures: List<Figure>, pub readonly final_months: Size }
   claim @figures.size >= 1
   claim every at, figure in @figures {
     month_serial(figure.month) == month_serial(@figures[0].month) + at
   }
+  claim every at, figure in @figures { (figure.status is :final) == (at < @final_months) }
+  claim @final_months <= @figures.size and @final_months % 3 == 0
+  claim @final_months == 0 or @figures[0].month.month % 3 == 1
 
-pub type Problem = no_figures | repeated_month(YearMonth) | missing_month(YearMonth)
+pub type Problem =
+  | no_figures
+  | repeated_month(YearMonth)
+  | missing_month(YearMonth)
+  | broken_final_months
 
 pub Problem is Shown {
   fn text(self) -> Text {
@@ -18,6 +26,8 @@ pub Problem is Shown {
       :no_figures => "there are no figures"
       :repeated_month(month) => "there is more than one figure for {month}"
       :missing_month(month) => "there is no figure for {month}"
+      :broken_final_months =>
+        "the final months aren't whole quarters, running unbroken from the first month"
     }
   }
 }
@@ -39,7 +49,14 @@ pub fn Published.new(rows: [Figure]) -> Published {
     if month_serial(figure.month) > expected { fail Problem.missing_month(month_at(expected)) }
   }
 
-  Published { figures }
+  final_months = figures.find_where(figure => figure.status is not :final) else figures.size
+  are_whole_quarters =
+    final_months % 3 == 0 and (final_months == 0 or figures[0].month.month % 3 == 1)
+  if not are_whole_quarters or figures[final_months..].any(figure => figure.status is :final) {
+    fail Problem.broken_final_months
+  }
+
+  Published { figures, final_months }
 }
 
 fn Published.get(self, month: YearMonth) -> Figure? {

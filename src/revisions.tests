@@ -39,3 +39,16 @@ test "a damaged release is refused" {
   expect Published([figure(0, 5), figure(0, 5)]) fails :repeated_month(_)
   expect Published([figure(0, 5), figure(2, 5)]) fails :missing_month(YearMonth { month: 2, .. })
 }
+
+test "final months have to be whole quarters, unbroken from the first month" {
+  start = each(0..4)
+  marks = List.filled_by(each(1..=7), _ => each(Status.final, Status.surveyed))
+  rows = List.filled_by(marks.size, at => figure(start + at, 5, marks[at]))
+  finals = List.filled_by(marks.size, at => at).filter(at => marks[at] is :final)
+  if finals.is_empty()
+      or (start is 0 | 3 and (finals == [0, 1, 2] or finals == [0, 1, 2, 3, 4, 5])) {
+    expect Published(rows.reversed()).final_months == finals.size
+  } else {
+    expect Published(rows.reversed()) fails :broken_final_months
+  }
+}

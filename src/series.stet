@@ -3,7 +3,7 @@ import csv
 import time { YearMonth }
 import ./history { Amount, Count, History }
 
-pub type Status = surveyed | provisional
+pub type Status = surveyed | provisional | final
 
 pub table MethodName | label: Str {
   chow_lin           | "chow-lin"
