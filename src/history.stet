@@ -123,3 +123,9 @@ pub fn History.months_of(self, survey: Int) -> [Activity] {
 
   @months[3 * survey..3 * survey + 3]
 }
+
+pub fn History.has_survey(self, quarter: Quarter) -> Bool {
+  claim result == any survey in @surveys { survey.quarter == quarter }
+
+  0 <= quarter.serial() - @surveys[0].quarter.serial() < @surveys.size
+}

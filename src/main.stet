@@ -3,6 +3,8 @@ import cli
 import csv
 import io
 import system
+import ./calendar { Quarter }
+import ./finality
 import ./history { Activity, History, Survey }
 import ./noise { Rho }
 import ./release { Release }
@@ -20,6 +22,7 @@ data Options {
   months: cli.File,     // CSV with the columns month, air_arrivals, cruise_calls, hotel_nights
   previous: cli.File?,  // list the revisions since this saved release
   save: cli.File?,      // write this release as CSV
+  final: Quarter?,      // make every quarter through this one final
   rho: Rho?,            // fix the month-to-month correlation (0 to 0.999), and don't estimate it
 }
 
@@ -28,6 +31,7 @@ Options is cli.Cli {
   months as "MONTHS",
   previous as "--previous FILE",
   save as "--save FILE",
+  final as "--final QUARTER",
   rho as "--rho R"
 }
 
@@ -41,7 +45,12 @@ fn Options.inputs(self) -> List<cli.File> {
 }
 
 // The ways that a run can fail. Each one holds the message for the user.
-type Failure = bad_data(Text) | read_failed(Text) | overwrites_input(Text) | write_failed(Text)
+type Failure =
+  | bad_data(Text)
+  | read_failed(Text)
+  | not_surveyed(Text)
+  | overwrites_input(Text)
+  | write_failed(Text)
 
 data StrayValue { column: Int, line: Int }
 
@@ -127,7 +136,7 @@ fn print(output: Str) {
 
 // The release was made from the rows of the two files, with the rho that was asked for.
 spec fn is_from_inputs(release: Release, history: History, options: Options) -> Bool {
-  (any Release.new(given, rho) returned made {
+  (any Release.new(given, rho, _) returned made {
     given == history and rho == options.rho and identical(made, release)
   })
     and any read_rows<Survey>(quarters) returned survey_rows {
@@ -180,7 +189,11 @@ fn run(options: Options) {
   surveys = read_rows<Survey>(options.quarters)
   months = read_rows<Activity>(options.months)
   history = History(surveys, months) catch e { fail Failure.bad_data("{e}") }
-  release = Release(history, options.rho) catch e { fail Failure.bad_data("{e}") }
+  finals = finality.final_quarters(history, options.final) catch e {
+    fail Failure.not_surveyed("{e}")
+  }
+
+  release = Release(history, options.rho, finals) catch e { fail Failure.bad_data("{e}") }
   comparison = options.previous.map(file => compare_with(file, release))
   output = report.text(history, release, comparison)
   if options.save is some(file) { save(release, file, options.inputs()) }
@@ -197,7 +210,8 @@ fn main() -> u8 {
   run(options) catch failure {
     return match failure {
       :bad_data(message) => report_error(1, message)
-      :read_failed(message) | :overwrites_input(message) => report_error(2, message)
+      :read_failed(message) | :not_surveyed(message) | :overwrites_input(message) =>
+        report_error(2, message)
       :write_failed(message) => report_error(3, message)
     }
   }

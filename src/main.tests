@@ -503,3 +503,79 @@ test "every difference from the previous release is printed" (vintage: Vintage, 
     printed.check_revisions(current.report, previous, current.rows)
   })
 }
+
+const two_quarters = "quarter,spending\n2025-Q1,6000\n2025-Q2,9000\n"
+
+// Months from 2025-01, each with two cruise calls, and one air arrival for four hotel nights.
+fn months_with_nights(nights: [Int]) -> Text {
+  rows = List.filled_by(nights.size, at => {
+    "{calendar.month_at(2025 * 12 + at)},{nights[at] / 4},2,{nights[at]}\n"
+  })
+
+  months_header + rows.join("")
+}
+
+const too_few_notice = """
+  Method: proportional allocation
+  Switched from Chow-Lin, because it needs at least 5 surveyed quarters.
+  Spending follows hotel nights, or failing those, air arrivals and then cruise calls.
+
+
+  """
+
+// Saves r1, in which 2025-Q1 is final.
+fn first_release() -> CommandResult {
+  write_file("q", two_quarters)
+  write_file("m", months_with_nights([100, 200, 300, 300, 200, 100, 200]))
+  run_command("q m --final 2025-Q1 --save r1")
+}
+
+test "--final makes quarters final, at this run's figures" with scenarios {
+  report = """
+    Final through 2025-Q1. Months carried over: 0, of which proportional: 0.
+
+    Monthly spending
+    Month    Spending  Quarter  Survey total
+    2025-01     1,000
+    2025-02     2,000
+    2025-03     3,000  2025-Q1         6,000
+    2025-04     4,500
+    2025-05     3,000
+    2025-06     1,500  2025-Q2         9,000
+
+    Provisional figures
+    Month    Spending  Quarter  Status
+    2025-07     3,000  2025-Q3  provisional
+
+    Revisions since the previous release
+    No previous release was given (see --previous).
+
+    """
+  saved = """
+    month,spending,status,method
+    2025-01,1000,final,proportional
+    2025-02,2000,final,proportional
+    2025-03,3000,final,proportional
+    2025-04,4500,surveyed,proportional
+    2025-05,3000,surveyed,proportional
+    2025-06,1500,surveyed,proportional
+    2025-07,3000,provisional,proportional
+
+    """
+  with_tool(() => {
+    expect first_release() == CommandResult { stdout: too_few_notice + report }
+    expect read_file("r1") == saved
+  })
+}
+
+test "only a surveyed quarter can be made final" with scenarios {
+  quarter = each("2024-Q4", "2025-Q3", "9999-Q4")
+  with_tool(() => {
+    write_file("q", two_quarters)
+    write_file("m", months_with_nights([100, 200, 300, 300, 200, 100, 200, 200, 200]))
+    expect run_command("q m --final {quarter} --save out")
+      == refused(2, "{quarter} can't be final, because it isn't a surveyed quarter")
+    expect run_command("q m --final 2025-03 --save out").exit_code == 2
+    expect read_file("out") is none
+  })
+}

@@ -2,6 +2,7 @@
 import csv
 import time { YearMonth }
 import ./chow_lin { Fit, Model }
+import ./finality { FinalQuarter }
 import ./history { Amount, Count, History }
 import ./noise { Rho }
 import ./proportional { is_in_scale, is_modest, is_proportional }
@@ -14,7 +15,7 @@ pub type Method = chow_lin(Model) | proportional(Reason)
 // Why Chow-Lin wasn't used.
 pub type Reason = too_few_quarters | negative_month(month: YearMonth, estimate: F64)
 
-pub data Release { method: Method, figures: List<Figure> }
+pub data Release { method: Method, finals: List<FinalQuarter>, figures: List<Figure> }
 
 // An estimate in whole units, if it's one that can be published.
 spec fn whole_units(estimate: F64) -> Amount { estimate.round().to_int(low: 0) else 0 }
@@ -83,11 +84,15 @@ fn rounded(history: History, estimates: [F64]) -> Allocation {
   }
 }
 
-fn fall_back(history: History, reason: Reason) -> Release {
-  Release { method: :proportional(reason), figures: proportional.figures(history) }
+fn fall_back(history: History, reason: Reason, finals: [FinalQuarter]) -> Release {
+  proved require finality.fits(finals, history)
+
+  figures = finality.settle(history, finals, proportional.figures(history))
+  Release { method: :proportional(reason), finals, figures }
 }
 
-fn from_fit(history: History, fit: Fit) -> Release {
+fn from_fit(history: History, fit: Fit, finals: [FinalQuarter] = []) -> Release {
+  proved require finality.fits(finals, history)
   require fit.estimates.size == history.months.size
   claim if succeeds { follows_fit(result, history, fit) }
   claim if is_modest(history) and fit.estimates.all(estimate => estimate < 9e18) { succeeds }
@@ -95,11 +100,15 @@ fn from_fit(history: History, fit: Fit) -> Release {
   claim if succeeds { marks_provisional(result.figures, history) }
 
   if fit.estimates.find_where(estimate => is_negative(estimate)) is some(at) {
-    return fall_back(history, :negative_month(history.months[at].month, fit.estimates[at]))
+    return fall_back(history, :negative_month(history.months[at].month, fit.estimates[at]), finals)
   }
 
-  figures = series.figures(history, rounded(history, fit.estimates))
-  Release { method: :chow_lin(fit.model), figures }
+  drafts = series.figures(history, rounded(history, fit.estimates))
+  Release {
+    method: :chow_lin(fit.model),
+    finals,
+    figures: finality.settle(history, finals, drafts),
+  }
 }
 
 // Each figure has the name of the release's method.
@@ -110,7 +119,8 @@ spec fn labels_figures(release: Release) -> Bool {
 }
 
 // If `fixed_rho` is none, it's estimated.
-pub fn Release.new(history: History, fixed_rho: Rho?) -> Release {
+pub fn Release.new(history: History, fixed_rho: Rho?, finals: [FinalQuarter] = []) -> Release {
+  proved require finality.fits(finals, history)
   claim if succeeds { labels_figures(result) }
   claim if succeeds { keeps_totals(result.figures, history) }
   claim if succeeds { marks_provisional(result.figures, history) }
@@ -131,8 +141,11 @@ pub fn Release.new(history: History, fixed_rho: Rho?) -> Release {
     succeeds
   }
 
-  if history.surveys.size < chow_lin.min_quarters { return fall_back(history, :too_few_quarters) }
-  from_fit(history, chow_lin.fit(history, fixed_rho))
+  if history.surveys.size < chow_lin.min_quarters {
+    return fall_back(history, :too_few_quarters, finals)
+  }
+
+  from_fit(history, chow_lin.fit(history, fixed_rho), finals)
 }
 
 spec fn csv_line(figure: Figure) -> [u8] {

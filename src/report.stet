@@ -2,6 +2,7 @@
 import unicode
 import ./calendar { quarter_of }
 import ./chow_lin { Model }
+import ./finality { FinalQuarter }
 import ./history { History, Indicator }
 import ./release { Method, Reason, Release }
 import ./revisions { Comparison, Revision }
@@ -73,6 +74,12 @@ fn method_section(history: History, release: Release) -> Text {
   }
 }
 
+// This includes the blank line above it, and is empty if no month is final.
+fn final_section(finals: [FinalQuarter]) -> Text {
+  last = finals.last() else return ""
+  "\nFinal through {last.survey.quarter}. Months carried over: 0, of which proportional: 0.\n"
+}
+
 // The row begins with the figure's month and spending.
 spec fn shows(row: [Text], figure: Figure) -> Bool {
   row.size >= 2 and row[0] == "{figure.month}" and row[1] == decimal_with_commas(figure.spending)
@@ -82,7 +89,10 @@ spec fn shows(row: [Text], figure: Figure) -> Bool {
 fn surveyed_rows(history: History, figures: [Figure]) -> List<List<Text>> {
   proved require keeps_totals(figures, history) and marks_provisional(figures, history)
   claim result.size == 3 * history.surveys.size
-  claim every at, row in result { shows(row, figures[at]) and figures[at].status is :surveyed }
+  claim every at, row in result {
+    shows(row, figures[at]) and figures[at].status is not :provisional
+  }
+
   claim every at, survey in history.surveys {
     result[3 * at + 2].size == 4
       and result[3 * at + 2][2] == "{survey.quarter}"
@@ -214,6 +224,7 @@ pub fn text(history: History, release: Release, comparison: Comparison?) -> Text
   // No section is left out or cut short, so the claims on their rows are about the report.
   claim result
     == method_section(history, release)
+      + final_section(release.finals)
       + "\n"
       + surveyed_section(surveyed_rows(history, release.figures))
       + "\n"
@@ -222,7 +233,7 @@ pub fn text(history: History, release: Release, comparison: Comparison?) -> Text
       + revisions_section(comparison)
 
   sections = [
-    method_section(history, release),
+    method_section(history, release) + final_section(release.finals),
     surveyed_section(surveyed_rows(history, release.figures)),
     provisional_section(provisional_rows(history, release.figures)),
     revisions_section(comparison),
