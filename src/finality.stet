@@ -1,9 +1,12 @@
 // Which quarters are final, and what their figures are.
-import ./calendar { Quarter }
+import time { YearMonth }
+import ./calendar { Quarter, month_serial, quarter_of }
 import ./history { History, Survey }
+import ./revisions { Published }
 import ./series { Figure, keeps_totals, marks_provisional }
 
-pub data FinalQuarter { survey: Survey }
+// `carried` has the quarter's months in the previous release, or is none if it takes this run's.
+pub data FinalQuarter { survey: Survey, carried: [Figure; 3]? }
 
 // The final quarters are the history's first ones.
 pub spec fn fits(finals: [FinalQuarter], history: History) -> Bool {
@@ -11,22 +14,73 @@ pub spec fn fits(finals: [FinalQuarter], history: History) -> Bool {
     and every at, quarter in finals { quarter.survey == history.surveys[at] }
 }
 
-// The quarter that --final names has no survey.
-pub data NotSurveyed { quarter: Quarter }
+// What the published months added up to, if that's no longer the survey's total.
+pub fn FinalQuarter.corrected_from(self) -> i128? {
+  months = try @carried
+  old_total = months.sum(month => i128(month.spending))
+  if old_total == @survey.spending { none } else { old_total }
+}
 
-pub NotSurveyed is Shown {
+pub type Problem = not_surveyed(Quarter) | lost_month(YearMonth)
+
+pub Problem is Shown {
   fn text(self) -> Text {
-    "{@quarter} can't be final, because it isn't a surveyed quarter"
+    match self {
+      :not_surveyed(quarter) => "{quarter} can't be final, because it isn't a surveyed quarter"
+      :lost_month(month) =>
+        "{month} is final in the previous release, but is no longer in a surveyed quarter"
+    }
   }
 }
 
-pub fn final_quarters(history: History, through: Quarter?) -> List<FinalQuarter> {
+// The previous release's figures for the survey at this position, unless one of them is missing or
+// provisional.
+fn carried_months(history: History, at: Int, previous: Published?) -> [Figure; 3]? {
+  release = try previous
+  months = history.months_of(at)
+  figures = [
+    try release.get(months[0].month),
+    try release.get(months[1].month),
+    try release.get(months[2].month),
+  ]
+  if figures.any(figure => figure.status is :provisional) { none } else { figures }
+}
+
+// `through` is the quarter that --final names.
+pub fn final_quarters(
+  history: History,
+  previous: Published?,
+  through: Quarter?,
+) -> List<FinalQuarter> {
   claim if succeeds { fits(result, history) }
 
-  last = through else return []
-  if not history.has_survey(last) { fail NotSurveyed { quarter: last } }
-  count = last.serial() - history.surveys[0].quarter.serial() + 1
-  history.surveys[..count].map(survey => FinalQuarter { survey })
+  start = history.surveys[0].quarter.serial()
+  var count = 0
+  if through is some(last) {
+    if not history.has_survey(last) { fail Problem.not_surveyed(last) }
+    count = last.serial() - start + 1
+  }
+
+  if previous is some(release) {
+    for figure in release.figures[..release.final_months] {
+      quarter = quarter_of(figure.month)
+      if not history.has_survey(quarter) { fail Problem.lost_month(figure.month) }
+      count = max(count, quarter.serial() - start + 1)
+    }
+  }
+
+  List.filled_by(count, at => {
+    FinalQuarter { survey: history.surveys[at], carried: carried_months(history, at, previous) }
+  })
+}
+
+// The figure for the quarter's month at this position, from 0 to 2. Sharing a total by figures
+// that already add up to it leaves them as they are.
+fn FinalQuarter.figure(self, at: Int, draft: Figure) -> Figure {
+  months = @carried else return Figure { ..draft, status: :final }
+  shares =
+    series.split(@survey.spending, [months[0].spending, months[1].spending, months[2].spending])
+  Figure { month: draft.month, spending: shares[at], status: :final, method: months[at].method }
 }
 
 // The figures to publish, given this run's own.
@@ -34,11 +88,8 @@ pub fn settle(history: History, finals: [FinalQuarter], drafts: [Figure]) -> Lis
   proved require fits(finals, history)
   proved require keeps_totals(drafts, history) and marks_provisional(drafts, history)
   claim keeps_totals(result, history) and marks_provisional(result, history)
-  claim every at, figure in result {
-    if at < 3 * finals.size { figure.status is :final }
-  }
 
   List.filled_by(drafts.size, at => {
-    if at < 3 * finals.size { Figure { ..drafts[at], status: :final } } else { drafts[at] }
+    if at < 3 * finals.size { finals[at / 3].figure(at % 3, drafts[at]) } else { drafts[at] }
   })
 }

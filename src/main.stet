@@ -20,7 +20,7 @@ claim never uses io.save_or_print except [run]
 data Options {
   quarters: cli.File,   // CSV with the columns quarter, spending
   months: cli.File,     // CSV with the columns month, air_arrivals, cruise_calls, hotel_nights
-  previous: cli.File?,  // list the revisions since this saved release
+  previous: cli.File?,  // keep this saved release's final months, and list the revisions since
   save: cli.File?,      // write this release as CSV
   final: Quarter?,      // make every quarter through this one final
   rho: Rho?,            // fix the month-to-month correlation (0 to 0.999), and don't estimate it
@@ -83,16 +83,19 @@ fn read_rows<Row: csv.Csv + Owned>(file: cli.File) -> List<Row> {
   }
 }
 
-fn compare_with(file: cli.File, release: Release) -> Comparison {
+fn read_release(file: cli.File) -> Published {
   claim if succeeds {
-    any read_rows<Figure>(source) returned rows {
-      source == file and result == revisions.compare(Published(rows), Published(release.figures))
-    }
+    any read_rows<Figure>(source) returned rows { source == file and result == Published(rows) }
   }
 
   rows = read_rows<Figure>(file)
-  previous = Published(rows) catch e { fail Failure.bad_data("{file.text()}: {e}") }
-  current = Published(release.figures) catch _ { panic("a release has a figure for each month") }
+  Published(rows) catch e { fail Failure.bad_data("{file.text()}: {e}") }
+}
+
+fn compare_with(previous: Published, release: Release) -> Comparison {
+  claim result == revisions.compare(previous, Published(release.figures))
+
+  current = Published(release.figures) catch _ { panic("a release is one that can be read back") }
   revisions.compare(previous, current)
 }
 
@@ -152,9 +155,14 @@ fn run(options: Options) {
   // The report is about the inputs, and has the revisions if they were asked for.
   claim before report.text(history, release, comparison) {
     is_from_inputs(release, history, options)
-      and if options.previous is some(previous) {
-        any compare_with(file, compared) returned found {
-          file == previous and identical(compared, release) and comparison == some(found)
+      and if options.previous is some(file) {
+        any read_release(source) returned read {
+          any compare_with(before, compared) returned found {
+            source == file
+              and before == read
+              and identical(compared, release)
+              and comparison == some(found)
+          }
         }
       } else {
         comparison is none
@@ -189,12 +197,16 @@ fn run(options: Options) {
   surveys = read_rows<Survey>(options.quarters)
   months = read_rows<Activity>(options.months)
   history = History(surveys, months) catch e { fail Failure.bad_data("{e}") }
-  finals = finality.final_quarters(history, options.final) catch e {
-    fail Failure.not_surveyed("{e}")
+  previous = options.previous.map(file => read_release(file))
+  finals = finality.final_quarters(history, previous, options.final) catch e {
+    fail match e {
+      :not_surveyed(_) => Failure.not_surveyed("{e}")
+      :lost_month(_) => Failure.bad_data("{e}")
+    }
   }
 
   release = Release(history, options.rho, finals) catch e { fail Failure.bad_data("{e}") }
-  comparison = options.previous.map(file => compare_with(file, release))
+  comparison = previous.map(before => compare_with(before, release))
   output = report.text(history, release, comparison)
   if options.save is some(file) { save(release, file, options.inputs()) }
   print(output)

@@ -579,3 +579,123 @@ test "only a surveyed quarter can be made final" with scenarios {
     expect read_file("out") is none
   })
 }
+
+// Saves r2, after a new survey and new indicators for 2025-Q1.
+fn second_release() -> CommandResult {
+  expect first_release().exit_code == 0
+  write_file("q", two_quarters + "2025-Q3,8000\n")
+  write_file("m", months_with_nights([200, 200, 200, 200, 200, 100, 200, 100, 100]))
+  run_command("q m --previous r1 --save r2")
+}
+
+test "a final quarter stays final, and keeps its figures" with scenarios {
+  report = """
+    Final through 2025-Q1. Months carried over: 3, of which proportional: 3.
+
+    Monthly spending
+    Month    Spending  Quarter  Survey total
+    2025-01     1,000
+    2025-02     2,000
+    2025-03     3,000  2025-Q1         6,000
+    2025-04     3,600
+    2025-05     3,600
+    2025-06     1,800  2025-Q2         9,000
+    2025-07     4,000
+    2025-08     2,000
+    2025-09     2,000  2025-Q3         8,000
+
+    Provisional figures
+    None: every month has been surveyed.
+
+    Revisions since the previous release
+    Month    Previous    Now  Change  Percent  Status
+    2025-04     4,500  3,600    -900  -20.00%  surveyed
+    2025-05     3,000  3,600    +600  +20.00%  surveyed
+    2025-06     1,500  1,800    +300  +20.00%  surveyed
+    2025-07     3,000  4,000  +1,000  +33.33%  surveyed, was provisional
+    Months revised: 4, unchanged: 3, new: 2.
+
+    """
+  with_tool(() => {
+    expect second_release() == CommandResult { stdout: too_few_notice + report }
+  })
+}
+
+// Saves r3, in which 2025-Q1 is corrected and 2025-Q2 becomes final.
+fn third_release() -> CommandResult {
+  expect second_release().exit_code == 0
+  write_file("q", "quarter,spending\n2025-Q1,6603\n2025-Q2,9000\n2025-Q3,8000\n")
+  write_file("m", months_with_nights([200, 200, 200, 100, 100, 100, 200, 100, 100]))
+  run_command("q m --previous r2 --final 2025-Q2 --save r3")
+}
+
+test "a carried quarter whose total has changed is corrected" with scenarios {
+  report = """
+    Final through 2025-Q2. Months carried over: 6, of which proportional: 6.
+    Corrected 2025-Q1: its total was 6,000 and is now 6,603.
+
+    Monthly spending
+    Month    Spending  Quarter  Survey total
+    2025-01     1,101
+    2025-02     2,201
+    2025-03     3,301  2025-Q1         6,603
+    2025-04     3,600
+    2025-05     3,600
+    2025-06     1,800  2025-Q2         9,000
+    2025-07     4,000
+    2025-08     2,000
+    2025-09     2,000  2025-Q3         8,000
+
+    Provisional figures
+    None: every month has been surveyed.
+
+    Revisions since the previous release
+    Month    Previous    Now  Change  Percent  Status
+    2025-01     1,000  1,101    +101  +10.10%  final
+    2025-02     2,000  2,201    +201  +10.05%  final
+    2025-03     3,000  3,301    +301  +10.03%  final
+    2025-04     3,600  3,600       0    0.00%  final, was surveyed
+    2025-05     3,600  3,600       0    0.00%  final, was surveyed
+    2025-06     1,800  1,800       0    0.00%  final, was surveyed
+    Months revised: 6, unchanged: 3, new: 0.
+
+    """
+  with_tool(() => {
+    expect third_release() == CommandResult { stdout: too_few_notice + report }
+    expect run_command("q m --previous r3 --final 2025-Q1") == run_command("q m --previous r3")
+  })
+}
+
+test "equal months are corrected evenly, even if they were 0 or add up past 64 bits"
+    with scenarios {
+  (amount, old_total) = each((0, "0"), (Int.max_value(), "27,670,116,110,564,327,421"))
+  saved = """
+    month,spending,status,method
+    2026-01,2001,final,chow-lin
+    2026-02,2000,final,unknown
+    2026-03,2000,final,proportional
+
+    """
+  with_tool(() => {
+    write_file("q", one_quarter.replace("6000", "6001"))
+    write_file("p", saved.replace("2001", "2000").replace("2000", "{amount}"))
+    expect run_command("q m --previous p --save out").stdout.lines()[4..6] == [
+      "Final through 2026-Q1. Months carried over: 3, of which proportional: 1.",
+      "Corrected 2026-Q1: its total was {old_total} and is now 6,001.",
+    ]
+    expect read_file("out") == saved + "2026-04,4001,provisional,proportional\n"
+  })
+}
+
+test "a final month that's no longer surveyed is refused, and nothing is saved" with scenarios {
+  (surveys, month) = each(("2025-Q1,6603\n", "2025-04"), ("2025-Q3,8000\n", "2025-01"))
+  with_tool(() => {
+    expect third_release().exit_code == 0
+    write_file("q", "quarter,spending\n{surveys}")
+    expect run_command("q m --previous r3 --save out") == refused(
+      1,
+      "{month} is final in the previous release, but is no longer in a surveyed quarter",
+    )
+    expect read_file("out") is none
+  })
+}

@@ -74,10 +74,19 @@ fn method_section(history: History, release: Release) -> Text {
   }
 }
 
+fn correction_line(quarter: FinalQuarter) -> Text {
+  old_total = quarter.corrected_from() else return ""
+  (was, now) = (old_total.text().with_commas(), quarter.survey.spending.with_commas())
+  "Corrected {quarter.survey.quarter}: its total was {was} and is now {now}.\n"
+}
+
 // This includes the blank line above it, and is empty if no month is final.
 fn final_section(finals: [FinalQuarter]) -> Text {
   last = finals.last() else return ""
-  "\nFinal through {last.survey.quarter}. Months carried over: 0, of which proportional: 0.\n"
+  carried = finals.filter_map(quarter => quarter.carried)
+  proportional = carried.sum(months => months.count(month => month.method is :proportional))
+  counts = "Months carried over: {3 * carried.size}, of which proportional: {proportional}"
+  "\nFinal through {last.survey.quarter}. {counts}.\n" + finals.map(correction_line).join("")
 }
 
 // The row begins with the figure's month and spending.

@@ -59,7 +59,7 @@ pub fn Published.new(rows: [Figure]) -> Published {
   Published { figures, final_months }
 }
 
-fn Published.get(self, month: YearMonth) -> Figure? {
+pub fn Published.get(self, month: YearMonth) -> Figure? {
   claim if result is some(figure) {
     @figures.has(figure) and figure.month == month
   } else {

@@ -90,7 +90,7 @@ pub spec fn quarter_spending(figures: [Figure], at: Int) -> [Amount; 3] {
 type Units = Decimal(0)
 
 // Splits a total by the largest remainder method. If no month has any weight, they share equally.
-fn split(total: Amount, weights: [Count; 3]) -> [Amount; 3] {
+pub fn split(total: Amount, weights: [Count; 3]) -> [Amount; 3] {
   claim result[0] + result[1] + result[2] == total
   claim are_shares(result, total, weights)
 
