@@ -14,6 +14,11 @@ pub spec fn fits(finals: [FinalQuarter], history: History) -> Bool {
     and every at, quarter in finals { quarter.survey == history.surveys[at] }
 }
 
+// Whether the survey at this position is carried over.
+pub fn is_carried(finals: [FinalQuarter], at: Int) -> Bool {
+  0 <= at < finals.size and finals[at].carried is not none
+}
+
 // What the published months added up to, if that's no longer the survey's total.
 pub fn FinalQuarter.corrected_from(self) -> i128? {
   months = try @carried

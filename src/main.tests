@@ -699,3 +699,78 @@ test "a final month that's no longer surveyed is refused, and nothing is saved" 
     expect read_file("out") is none
   })
 }
+
+test "once a closure is final, it no longer keeps the other months proportional" with scenarios {
+  quarters = """
+    quarter,spending
+    2024-Q1,14000
+    2024-Q2,1500
+    2024-Q3,7801
+    2024-Q4,17110
+    2025-Q1,13930
+    2025-Q2,11005
+    """
+  nights = [
+    400, 500, 600, 300, 0, 0, 200, 300, 400, 500, 600, 700, 600, 500, 400, 300, 400, 500, 600,
+  ]
+  months =
+    List.filled_by(nights.size, at => "{calendar.month_at(2024 * 12 + at)},100,2,{nights[at]}\n")
+  previous = """
+    month,spending,status,method
+    2024-01,3733,final,proportional
+    2024-02,4667,final,proportional
+    2024-03,5600,final,proportional
+    2024-04,1500,final,proportional
+    2024-05,0,final,proportional
+    2024-06,0,final,proportional
+
+    """
+  report = """
+    Method: Chow-Lin
+    constant       -523.75  a month
+    air arrivals  left out  (it doesn't vary, or only as the lines above do)
+    cruise calls  left out  (it doesn't vary, or only as the lines above do)
+    hotel nights     10.39  each
+    rho              0.000  (the unexplained part's correlation from month to month)
+    Caution: with under 12 quarters, the fit is uncertain.
+
+    Final through 2024-Q2. Months carried over: 6, of which proportional: 6.
+
+    Monthly spending
+    Month    Spending  Quarter  Survey total
+    2024-01     3,733
+    2024-02     4,667
+    2024-03     5,600  2024-Q1        14,000
+    2024-04     1,500
+    2024-05         0
+    2024-06         0  2024-Q2         1,500
+    2024-07     1,562
+    2024-08     2,600
+    2024-09     3,639  2024-Q3         7,801
+    2024-10     4,665
+    2024-11     5,703
+    2024-12     6,742  2024-Q4        17,110
+    2025-01     5,682
+    2025-02     4,643
+    2025-03     3,605  2025-Q1        13,930
+    2025-04     2,630
+    2025-05     3,668
+    2025-06     4,707  2025-Q2        11,005
+
+    Provisional figures
+    Month    Spending  Quarter  Status
+    2025-07     5,707  2025-Q3  provisional
+
+    Revisions since the previous release
+    Months revised: 0, unchanged: 6, new: 13.
+
+    """
+  with_tool(() => {
+    write_file("q", quarters)
+    write_file("m", months_header + months.join(""))
+    write_file("p", previous)
+    expect run_command("q m --rho 0").stdout.starts_with("Method: proportional allocation\n")
+    expect run_command("q m --previous p --rho 0 --save out") == CommandResult { stdout: report }
+    expect (read_file("out") else "").starts_with(previous + "2024-07,1562,surveyed,chow-lin\n")
+  })
+}

@@ -2,7 +2,7 @@
 import csv
 import time { YearMonth }
 import ./chow_lin { Fit, Model }
-import ./finality { FinalQuarter }
+import ./finality { FinalQuarter, is_carried }
 import ./history { Amount, Count, History }
 import ./noise { Rho }
 import ./proportional { is_in_scale, is_modest, is_proportional }
@@ -99,11 +99,16 @@ fn from_fit(history: History, fit: Fit, finals: [FinalQuarter] = []) -> Release 
   claim if succeeds { keeps_totals(result.figures, history) }
   claim if succeeds { marks_provisional(result.figures, history) }
 
-  if fit.estimates.find_where(estimate => is_negative(estimate)) is some(at) {
-    return fall_back(history, :negative_month(history.months[at].month, fit.estimates[at]), finals)
+  // A carried month's estimate is never published, so it can't switch the method or be too large.
+  estimates = List.filled_by(fit.estimates.size, at => {
+    if is_carried(finals, at / 3) { 0.0 } else { fit.estimates[at] }
+  })
+
+  if estimates.find_where(estimate => is_negative(estimate)) is some(at) {
+    return fall_back(history, :negative_month(history.months[at].month, estimates[at]), finals)
   }
 
-  drafts = series.figures(history, rounded(history, fit.estimates))
+  drafts = series.figures(history, rounded(history, estimates))
   Release {
     method: :chow_lin(fit.model),
     finals,

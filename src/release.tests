@@ -1,3 +1,4 @@
+import arrays
 import ./samples { Counts, history_of, is_close, island }
 
 fn spending(release: Release) -> List<Int> { release.figures.map(figure => figure.spending) }
@@ -50,6 +51,40 @@ test "a month that rounds to 0 isn't negative" {
 
 test "an estimate that's too large is refused" {
   expect given_estimates([200.0, 200.0, 200.0, 1e19]) fails TooLarge { .. }
+}
+
+// The first quarter is carried over as 1, 2 and 57, and the second is final but isn't carried. Its
+// proportional figures are 100, 200, 300 and a provisional 400.
+fn after_carried_quarter(take estimates: List<F64>) -> Release {
+  history = history_of([60, 600], [1, 1, 1, 1, 2, 3, 4].map(nights => (0, 0, Count(nights))))
+  carried = arrays.map([(0, 1), (1, 2), (2, 57)], ((at, amount)) => {
+    Figure { month: history.months[at].month, spending: amount, status: :final }
+  })
+
+  finals = [
+    FinalQuarter { survey: history.surveys[0], carried },
+    FinalQuarter { survey: history.surveys[1], carried: none },
+  ]
+  from_fit(history, Fit { model: any_model, estimates }, finals)
+}
+
+test "a carried month's estimate is ignored, even if it's negative or too large" {
+  var estimates: List<F64> = [20.0, 20.0, 20.0, 250.0, 250.0, 100.0, 50.0]
+  estimates[each(0..3)] = each(-0.5, -1e30, 1e19)
+  release = after_carried_quarter(estimates)
+  expect release.method is :chow_lin(_)
+  expect spending(release) == [1, 2, 57, 250, 250, 100, 50]
+}
+
+test "any other negative month switches all but the carried months, and the first is quoted" {
+  var estimates: List<F64> = [-9.0, 20.0, 49.0, 250.0, 250.0, 100.0, -7.0]
+  at = each(3..7)
+  estimates[at] = -1.0
+  release = after_carried_quarter(estimates)
+  expect spending(release) == [1, 2, 57, 100, 200, 300, 400]
+  expect release.method is :proportional(:negative_month(month, estimate))
+    and month.month == at + 1
+    and estimate == -1.0
 }
 
 test "the regression needs five quarters" {
