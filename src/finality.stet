@@ -51,31 +51,56 @@ fn carried_months(history: History, at: Int, previous: Published?) -> [Figure; 3
   if figures.any(figure => figure.status is :provisional) { none } else { figures }
 }
 
-// `through` is the quarter that --final names.
+// The quarters that --final and --reopen name.
+pub data Request { final: Quarter? = none, reopen: Quarter? = none }
+
+fn Request.reopens(self, quarter: Quarter) -> Bool {
+  @reopen is some(first) and quarter.serial() >= first.serial()
+}
+
+fn is_through(quarter: Quarter, end: Quarter?) -> Bool {
+  end is some(last) and quarter.serial() <= last.serial()
+}
+
+fn is_final(quarter: Quarter, last_final: Quarter?, request: Request) -> Bool {
+  is_through(quarter, request.final)
+    or (is_through(quarter, last_final) and not request.reopens(quarter))
+}
+
 pub fn final_quarters(
   history: History,
   previous: Published?,
-  through: Quarter?,
+  request: Request,
 ) -> List<FinalQuarter> {
   claim if succeeds { fits(result, history) }
 
-  start = history.surveys[0].quarter.serial()
-  var count = 0
-  if through is some(last) {
-    if not history.has_survey(last) { fail Problem.not_surveyed(last) }
-    count = last.serial() - start + 1
+  if request.final is some(last) and not history.has_survey(last) {
+    fail Problem.not_surveyed(last)
   }
 
+  var last_final: Quarter? = none
   if previous is some(release) {
     for figure in release.figures[..release.final_months] {
       quarter = quarter_of(figure.month)
-      if not history.has_survey(quarter) { fail Problem.lost_month(figure.month) }
-      count = max(count, quarter.serial() - start + 1)
+      if not request.reopens(quarter) and not history.has_survey(quarter) {
+        fail Problem.lost_month(figure.month)
+      }
+
+      last_final = quarter
     }
   }
 
-  List.filled_by(count, at => {
-    FinalQuarter { survey: history.surveys[at], carried: carried_months(history, at, previous) }
+  first_open =
+    history.surveys.find_where(survey => not is_final(survey.quarter, last_final, request))
+  List.filled_by(first_open else history.surveys.size, at => {
+    survey = history.surveys[at]
+    carried = if request.reopens(survey.quarter) {
+      none
+    } else {
+      carried_months(history, at, previous)
+    }
+
+    FinalQuarter { survey, carried }
   })
 }
 

@@ -4,7 +4,7 @@ import csv
 import io
 import system
 import ./calendar { Quarter }
-import ./finality
+import ./finality { Request }
 import ./history { Activity, History, Survey }
 import ./noise { Rho }
 import ./release { Release }
@@ -23,8 +23,9 @@ data Options {
   previous: cli.File?,  // keep this saved release's final months, and list the revisions since
   save: cli.File?,      // write this release as CSV
   final: Quarter?,      // make every quarter through this one final
+  reopen: Quarter?,     // work out this quarter and all later ones afresh, even if they were final
   rho: Rho?,            // fix the month-to-month correlation (0 to 0.999), and don't estimate it
-}
+} where reopen is none or previous is not none, "--reopen needs --previous"
 
 Options is cli.Cli {
   quarters as "QUARTERS",
@@ -32,6 +33,7 @@ Options is cli.Cli {
   previous as "--previous FILE",
   save as "--save FILE",
   final as "--final QUARTER",
+  reopen as "--reopen QUARTER",
   rho as "--rho R"
 }
 
@@ -198,7 +200,8 @@ fn run(options: Options) {
   months = read_rows<Activity>(options.months)
   history = History(surveys, months) catch e { fail Failure.bad_data("{e}") }
   previous = options.previous.map(file => read_release(file))
-  finals = finality.final_quarters(history, previous, options.final) catch e {
+  request = Request { final: options.final, reopen: options.reopen }
+  finals = finality.final_quarters(history, previous, request) catch e {
     fail match e {
       :not_surveyed(_) => Failure.not_surveyed("{e}")
       :lost_month(_) => Failure.bad_data("{e}")

@@ -774,3 +774,76 @@ test "once a closure is final, it no longer keeps the other months proportional"
     expect (read_file("out") else "").starts_with(previous + "2024-07,1562,surveyed,chow-lin\n")
   })
 }
+
+test "a reopened quarter is worked out afresh, and --final can make it final again" with scenarios {
+  report = """
+    Final through 2025-Q1. Months carried over: 3, of which proportional: 3.
+
+    Monthly spending
+    Month    Spending  Quarter  Survey total
+    2025-01     1,101
+    2025-02     2,201
+    2025-03     3,301  2025-Q1         6,603
+    2025-04     3,000
+    2025-05     3,000
+    2025-06     3,000  2025-Q2         9,000
+    2025-07     4,000
+    2025-08     2,000
+    2025-09     2,000  2025-Q3         8,000
+
+    Provisional figures
+    None: every month has been surveyed.
+
+    Revisions since the previous release
+    Month    Previous    Now  Change  Percent  Status
+    2025-04     3,600  3,000    -600  -16.67%  surveyed, was final
+    2025-05     3,600  3,000    -600  -16.67%  surveyed, was final
+    2025-06     1,800  3,000  +1,200  +66.67%  surveyed, was final
+    Months revised: 3, unchanged: 6, new: 0.
+
+    """
+  with_tool(() => {
+    expect third_release().exit_code == 0
+    expect run_command("q m --previous r3 --reopen 2025-Q2")
+      == CommandResult { stdout: too_few_notice + report }
+    expect run_command("q m --previous r3 --reopen 2025-Q2 --final 2025-Q2").stdout
+      .contains("\nFinal through 2025-Q2. Months carried over: 3, of which proportional: 3.\n")
+  })
+}
+
+test "any quarter can be reopened, surveyed or not" with scenarios {
+  with_tool(() => {
+    expect third_release().exit_code == 0
+    expect run_command("q m --previous r3 --reopen 9999-Q4") == run_command("q m --previous r3")
+    expect run_command("q m --previous r3 --reopen 0000-Q1").stdout
+      .starts_with(too_few_notice + "Monthly spending\n")
+
+    write_file("q", "quarter,spending\n2025-Q1,6603\n")
+    expect run_command("q m --previous r3 --reopen 2025-Q3").exit_code == 1
+    expect run_command("q m --previous r3 --reopen 2025-Q2").stdout
+      .contains("provisional, was final")
+  })
+}
+
+test "quarters that are added to the front become final, but no later month does" with scenarios {
+  with_tool(() => {
+    write_file("p", "month,spending,status\n2026-10,1,final\n2026-11,1,final\n2026-12,1,final\n")
+    expect run_command("q m --previous p --reopen 2026-Q4 --save out").exit_code == 0
+    expect read_file("out") == saved_release.replace("surveyed", "final")
+  })
+}
+
+test "--reopen needs a previous release, and doesn't excuse a broken one" with scenarios {
+  with_tool(() => {
+    outcome = run_command("q m --reopen 2026-Q1 --save out")
+    expect outcome.exit_code == 2 and outcome.stdout == ""
+    expect outcome.stderr.contains("--reopen needs --previous")
+
+    write_file("p", "month,spending,status\n2026-01,1,final\n")
+    expect run_command("q m --previous p --reopen 2026-Q1 --save out") == refused(
+      1,
+      "p: the final months aren't whole quarters, running unbroken from the first month",
+    )
+    expect read_file("out") is none
+  })
+}
