@@ -5,7 +5,9 @@ import server/scenarios {
   write_file,
 }
 import ./chow_lin
+import ./plain_finality { Run, SavedRow }
 import ./printed { Row }
+import ./proportional
 import ./samples { island }
 
 const one_quarter = "quarter,spending\n2026-Q1,6000\n"
@@ -845,5 +847,96 @@ test "--reopen needs a previous release, and doesn't excuse a broken one" with s
       "p: the final months aren't whole quarters, running unbroken from the first month",
     )
     expect read_file("out") is none
+  })
+}
+
+test "a quarter with a month that's missing or provisional isn't carried over" with scenarios {
+  rows = each(
+    "2026-01,7,surveyed\n2026-02,7,surveyed\n",
+    "2026-02,7,surveyed\n2026-03,7,surveyed\n",
+    "2026-01,7,surveyed\n2026-02,7,provisional\n2026-03,7,surveyed\n",
+  )
+  with_tool(() => {
+    write_file("p", "month,spending,status\n{rows}")
+    expect run_command("q m --previous p --final 2026-Q1 --save out").stdout
+      .contains("Months carried over: 0,")
+    expect read_file("out") == saved_release.replace("surveyed", "final")
+  })
+}
+
+// One release in a series. The options count quarters from the island's first.
+data Step { vintage: Vintage, is_restated: Bool, final: Quarters?, reopen: Quarters? }
+
+// The months that aren't carried over are those of the method that the report names.
+fn check_own_months(run: Run, history: History, rho: Rho?, report: Str, saved: [SavedRow]) {
+  own = List.filled_by(saved.size, at => at).filter(at => not run.is_carried(saved[at].month))
+  if history.surveys.size >= 5 {
+    estimates = chow_lin.fit(history, rho).estimates
+    if own.first_where(at => estimates[at].round() < 0.0) is some(at) {
+      expect report.lines()[1].ends_with(" in {saved[at].month}).")
+    } else {
+      expect report.starts_with("Method: Chow-Lin\n")
+      for at in own {
+        expect saved[at].method == "chow-lin"
+        expect (F64(saved[at].spending) - estimates[at]).abs() <= 1.0001
+      }
+
+      return
+    }
+  }
+
+  expect report.starts_with("Method: proportional allocation\n")
+  figures = proportional.figures(history)
+  for at in own {
+    expect saved[at].method == "proportional" and saved[at].spending == figures[at].spending
+  }
+}
+
+test "any series of releases keeps the rules for final months" (seed: u64, steps: [Step; 4])
+    with scenarios {
+  with_tool(() => {
+    var previous = List<SavedRow>(), previous_option = ""
+    for at, step in steps {
+      history = step.vintage.history(if step.is_restated { seed ^ 1 } else { seed })
+      write_inputs(history, seed)
+      names = island(seed, 13, 0).surveys.map(survey => "{survey.quarter}")
+      final = step.final.map(count => copy names[count - 1])
+      reopen = if previous.is_empty() {
+        none
+      } else {
+        step.reopen.map(count => copy names[count - 1])
+      }
+
+      options = previous_option
+        + (final.map(name => " --final {name}") else "")
+        + (reopen.map(name => " --reopen {name}") else "")
+        + (step.vintage.rho.map(rho => " --rho {rho}") else "")
+      outcome = run_command("q m --save r{at}{options}")
+
+      run = Run { surveys: history.surveys, previous, final, reopen }
+      if run.refusal() is some((exit_code, named)) {
+        expect outcome.exit_code == exit_code and outcome.stderr.contains(named)
+        expect outcome.stdout == "" and read_file("r{at}") is none
+        continue
+      }
+
+      expect outcome.exit_code == 0 and outcome.stderr == ""
+      saved = plain_finality.rows_of(read_file("r{at}") else panic("it was saved"))
+      shown = printed.checked_rows(outcome.stdout, history.surveys, history.months)
+      expect saved.map(row => (row.month, row.spending))
+        == shown.map(row => (row.month, row.spending))
+      run.check(outcome.stdout, saved)
+      check_own_months(run, history, step.vintage.rho, outcome.stdout, saved)
+      if not previous.is_empty() {
+        printed.check_revisions(
+          outcome.stdout,
+          previous.map(row => row.row()),
+          saved.map(row => row.row()),
+        )
+      }
+
+      previous = saved
+      previous_option = " --previous r{at}"
+    }
   })
 }
