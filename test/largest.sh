@@ -49,3 +49,20 @@ tail -n +2 release.csv | cmp - printed.csv
 paste -d, previous.csv release.csv | awk -F, '$2 != $6 { print $1, $2, $6 }' > changes.txt
 [ -s changes.txt ]
 table 'Revisions' | awk '{ print $1, $2, $3 }' | cmp - changes.txt
+
+# Every quarter becomes final at its published figures, although rho is no longer 0.
+"$PROGRAM" quarters.csv months.csv --previous previous.csv --final 9999-Q3 --save final.csv > report.txt
+grep -q '^Final through 9999-Q3. Months carried over: 119997, of which proportional: 0\.$' report.txt
+grep final final.csv > settled.csv
+sed -n 's/surveyed/final/p' previous.csv | cmp - settled.csv
+
+# Every total then gains a unit, so every quarter is corrected, in just one of its months.
+awk -F, 'NR == 1 { print; next } { print $1 "," $2 + 1 }' quarters.csv > corrected.csv
+"$PROGRAM" corrected.csv months.csv --previous final.csv --save last.csv > report.txt
+[ "$(grep -c '^Corrected ' report.txt)" = 39999 ]
+[ "$(grep -c ' +1 .* final$' report.txt)" = 39999 ]
+[ "$(grep -c ',final,' last.csv)" = 119997 ]
+
+# Reopening them all gives the figures of a run that never had final months.
+"$PROGRAM" quarters.csv months.csv --previous last.csv --reopen 0000-Q1 --save reopened.csv > report.txt
+cmp release.csv reopened.csv
