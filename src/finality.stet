@@ -1,6 +1,6 @@
 // Which quarters are final, and what their figures are.
 import time { YearMonth }
-import ./calendar { Quarter, month_serial, quarter_of }
+import ./calendar { Quarter, quarter_of }
 import ./history { History, Survey }
 import ./revisions { Published }
 import ./series { Figure, keeps_totals, marks_provisional }
@@ -16,6 +16,8 @@ pub spec fn fits(finals: [FinalQuarter], history: History) -> Bool {
 
 // Whether the survey at this position is carried over.
 pub fn is_carried(finals: [FinalQuarter], at: Int) -> Bool {
+  claim result == any place, quarter in finals { place == at and quarter.carried is not none }
+
   0 <= at < finals.size and finals[at].carried is not none
 }
 
@@ -118,6 +120,10 @@ pub fn settle(history: History, finals: [FinalQuarter], drafts: [Figure]) -> Lis
   proved require fits(finals, history)
   proved require keeps_totals(drafts, history) and marks_provisional(drafts, history)
   claim keeps_totals(result, history) and marks_provisional(result, history)
+  claim every at, figure in result {
+    is_carried(finals, at / 3)
+      or (figure.spending == drafts[at].spending and figure.method == drafts[at].method)
+  }
 
   List.filled_by(drafts.size, at => {
     if at < 3 * finals.size { finals[at / 3].figure(at % 3, drafts[at]) } else { drafts[at] }

@@ -127,5 +127,7 @@ pub fn History.months_of(self, survey: Int) -> [Activity] {
 pub fn History.has_survey(self, quarter: Quarter) -> Bool {
   claim result == any survey in @surveys { survey.quarter == quarter }
 
-  0 <= quarter.serial() - @surveys[0].quarter.serial() < @surveys.size
+  at = quarter.serial() - @surveys[0].quarter.serial()
+  prove if 0 <= at < @surveys.size { @surveys[at].quarter == quarter }
+  0 <= at < @surveys.size
 }

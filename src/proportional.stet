@@ -1,4 +1,5 @@
 // Proportional allocation, which needs no regression and can't give a negative month.
+import ./finality { FinalQuarter, is_carried }
 import ./history { Activity, Amount, Count, History, Indicator }
 import ./series {
   Allocation, Figure, TooLarge, are_shares, keeps_totals, marks_provisional, quarter_spending,
@@ -64,10 +65,12 @@ pub spec fn is_modest(history: History) -> Bool {
   }
 }
 
-pub spec fn is_proportional(figures: [Figure], history: History) -> Bool {
+// This says nothing of the quarters in `finals` that are carried over.
+pub spec fn is_proportional(figures: [Figure], history: History, finals: [FinalQuarter]) -> Bool {
   figures.size == history.months.size
     and (every at, survey in history.surveys {
-      are_shares(quarter_spending(figures, at), survey.spending, basis(history, at))
+      is_carried(finals, at)
+        or are_shares(quarter_spending(figures, at), survey.spending, basis(history, at))
     })
     and every at in 3 * history.surveys.size..figures.size {
       is_at_latest_rate(figures[at].spending, history.months[at], history)
@@ -186,8 +189,14 @@ fn allocate(history: History) -> Allocation {
 
 pub fn figures(history: History) -> List<Figure> {
   claim if is_modest(history) { succeeds }
-  claim if succeeds { is_proportional(result, history) }
+  claim if succeeds { is_proportional(result, history, []) }
   claim if succeeds { is_in_scale(result, history) }
+  claim if succeeds {
+    every figure in result {
+      figure.method is :proportional and figure.status is not :final
+    }
+  }
+
   claim if succeeds {
     keeps_totals(result, history) and marks_provisional(result, history)
   }

@@ -20,37 +20,52 @@ pub data Release { method: Method, finals: List<FinalQuarter>, figures: List<Fig
 // An estimate in whole units, if it's one that can be published.
 spec fn whole_units(estimate: F64) -> Amount { estimate.round().to_int(low: 0) else 0 }
 
-// Each quarter is shared by its rounded estimates, and each later month is its rounded estimate.
-spec fn follows_estimates(figures: [Figure], history: History, estimates: [F64]) -> Bool {
+// Each quarter that isn't carried over is shared by its rounded estimates, and each later month is
+// its rounded estimate.
+spec fn follows_estimates(release: Release, history: History, estimates: [F64]) -> Bool {
   (every at, survey in history.surveys {
-    are_shares(quarter_spending(figures, at), survey.spending, [
-      whole_units(estimates[3 * at]),
-      whole_units(estimates[3 * at + 1]),
-      whole_units(estimates[3 * at + 2]),
-    ])
+    is_carried(release.finals, at)
+      or are_shares(quarter_spending(release.figures, at), survey.spending, [
+        whole_units(estimates[3 * at]),
+        whole_units(estimates[3 * at + 1]),
+        whole_units(estimates[3 * at + 2]),
+      ])
   })
-    and every at in 3 * history.surveys.size..figures.size {
-      figures[at].spending == whole_units(estimates[at])
+    and every at in 3 * history.surveys.size..release.figures.size {
+      release.figures[at].spending == whole_units(estimates[at])
     }
 }
 
-// The method switches exactly when an estimate rounds to a negative amount, and then names such a
-// month. Either way, the figures are those of the method that's named.
+// The month at this position isn't carried over, and its estimate rounds to a negative amount.
+spec fn switches(fit: Fit, finals: [FinalQuarter], at: Int) -> Bool {
+  fit.estimates[at] <= -0.5 and not is_carried(finals, at / 3)
+}
+
+// The method switches exactly when there's such a month, and then names the first. Either way, the
+// figures that aren't carried over are those of the method that's named.
 spec fn follows_fit(release: Release, history: History, fit: Fit) -> Bool {
   release.figures.size == history.months.size
     and fit.estimates.size == history.months.size
-    and if fit.estimates.any(estimate => estimate <= -0.5) {
+    and if any at in 0..fit.estimates.size { switches(fit, release.finals, at) } {
       release.method is :proportional(:negative_month(month, estimate))
         and estimate <= -0.5
         and (any at, activity in history.months {
-          activity.month == month and fit.estimates[at] == estimate
+          activity.month == month
+            and fit.estimates[at] == estimate
+            and switches(fit, release.finals, at)
+            and every earlier in 0..at { not switches(fit, release.finals, earlier) }
         })
-        and is_proportional(release.figures, history)
+        and is_proportional(release.figures, history, release.finals)
     } else {
       release.method is :chow_lin(model)
         and identical(model, fit.model)
-        and follows_estimates(release.figures, history, fit.estimates)
+        and follows_estimates(release, history, fit.estimates)
     }
+}
+
+// No estimate is too large to hold, unless its month is carried over.
+spec fn is_in_range(fit: Fit, finals: [FinalQuarter]) -> Bool {
+  every at, estimate in fit.estimates { estimate < 9e18 or is_carried(finals, at / 3) }
 }
 
 // This goes by the whole units that would be printed, so that a rounding error in a month of 0
@@ -95,7 +110,7 @@ fn from_fit(history: History, fit: Fit, finals: [FinalQuarter] = []) -> Release 
   proved require finality.fits(finals, history)
   require fit.estimates.size == history.months.size
   claim if succeeds { follows_fit(result, history, fit) }
-  claim if is_modest(history) and fit.estimates.all(estimate => estimate < 9e18) { succeeds }
+  claim if is_modest(history) and is_in_range(fit, finals) { succeeds }
   claim if succeeds { keeps_totals(result.figures, history) }
   claim if succeeds { marks_provisional(result.figures, history) }
 
@@ -116,22 +131,24 @@ fn from_fit(history: History, fit: Fit, finals: [FinalQuarter] = []) -> Release 
   }
 }
 
-// Each figure has the name of the release's method.
+// Each figure that isn't carried over has the name of the release's method.
 spec fn labels_figures(release: Release) -> Bool {
-  every figure in release.figures {
-    figure.method == if release.method is :chow_lin(_) { :chow_lin } else { :proportional }
+  every at, figure in release.figures {
+    is_carried(release.finals, at / 3)
+      or figure.method == if release.method is :chow_lin(_) { :chow_lin } else { :proportional }
   }
 }
 
 // If `fixed_rho` is none, it's estimated.
 pub fn Release.new(history: History, fixed_rho: Rho?, finals: [FinalQuarter] = []) -> Release {
   proved require finality.fits(finals, history)
-  claim if succeeds { labels_figures(result) }
+  claim if succeeds { result.finals == finals and labels_figures(result) }
   claim if succeeds { keeps_totals(result.figures, history) }
   claim if succeeds { marks_provisional(result.figures, history) }
   claim if succeeds {
     if history.surveys.size < 5 {
-      result.method is :proportional(:too_few_quarters) and is_proportional(result.figures, history)
+      result.method is :proportional(:too_few_quarters)
+        and is_proportional(result.figures, history, finals)
     } else {
       follows_fit(result, history, chow_lin.fit(history, fixed_rho))
     }
@@ -141,8 +158,7 @@ pub fn Release.new(history: History, fixed_rho: Rho?, finals: [FinalQuarter] = [
 
   // Only a number that's too large is refused.
   claim if is_modest(history)
-      and (history.surveys.size < 5
-        or chow_lin.fit(history, fixed_rho).estimates.all(estimate => estimate < 9e18)) {
+      and (history.surveys.size < 5 or is_in_range(chow_lin.fit(history, fixed_rho), finals)) {
     succeeds
   }
 

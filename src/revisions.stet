@@ -50,6 +50,14 @@ pub fn Published.new(rows: [Figure]) -> Published {
   }
 
   final_months = figures.find_where(figure => figure.status is not :final) else figures.size
+  prove every published: Published {
+    if is_permutation(published.figures, rows) { published.figures == figures }
+  }
+
+  prove every published: Published {
+    if published.figures == figures { published.final_months == final_months }
+  }
+
   are_whole_quarters =
     final_months % 3 == 0 and (final_months == 0 or figures[0].month.month % 3 == 1)
   if not are_whole_quarters or figures[final_months..].any(figure => figure.status is :final) {

@@ -108,7 +108,10 @@ pub fn figures(history: History, allocation: Allocation) -> List<Figure> {
   require allocation.fits(history)
   claim keeps_totals(result, history)
   claim marks_provisional(result, history)
-  claim every figure in result { figure.method == allocation.method }
+  claim every figure in result {
+    figure.method == allocation.method and figure.status is not :final
+  }
+
   claim every at, survey in history.surveys {
     are_shares(quarter_spending(result, at), survey.spending, [
       allocation.weights[3 * at],
