@@ -1,9 +1,9 @@
 // Which quarters are final, and what their figures are.
 import time { YearMonth }
-import ./calendar { Quarter, quarter_of }
-import ./history { History, Survey }
+import ./calendar { Quarter, month_serial, quarter_of }
+import ./history { Count, History, Survey }
 import ./revisions { Published }
-import ./series { Figure, keeps_totals, marks_provisional }
+import ./series { Figure, are_shares, keeps_totals, marks_provisional, quarter_spending }
 
 // `carried` has the quarter's months in the previous release, or is none if it takes this run's.
 pub data FinalQuarter { survey: Survey, carried: [Figure; 3]? }
@@ -21,8 +21,21 @@ pub fn is_carried(finals: [FinalQuarter], at: Int) -> Bool {
   0 <= at < finals.size and finals[at].carried is not none
 }
 
+pub spec fn published_total(months: [Figure; 3]) -> Int {
+  months[0].spending + months[1].spending + months[2].spending
+}
+
+pub spec fn is_corrected(quarter: FinalQuarter) -> Bool {
+  quarter.carried is some(months) and published_total(months) != quarter.survey.spending
+}
+
 // What the published months added up to, if that's no longer the survey's total.
 pub fn FinalQuarter.corrected_from(self) -> i128? {
+  claim (result is not none) == is_corrected(self)
+  claim if result is some(total) {
+    @carried is some(months) and total == published_total(months)
+  }
+
   months = try @carried
   old_total = months.sum(month => i128(month.spending))
   if old_total == @survey.spending { none } else { old_total }
@@ -69,12 +82,79 @@ fn is_final(quarter: Quarter, last_final: Quarter?, request: Request) -> Bool {
     or (is_through(quarter, last_final) and not request.reopens(quarter))
 }
 
+// These spec functions go by the calendar, and use none of the code above.
+spec fn is_by(quarter: Quarter, last: Quarter) -> Bool {
+  quarter.year < last.year or (quarter.year == last.year and quarter.number <= last.number)
+}
+
+spec fn is_reopened(quarter: Quarter, request: Request) -> Bool {
+  request.reopen is some(first) and is_by(first, quarter)
+}
+
+spec fn stays_final(figure: Figure, request: Request) -> Bool {
+  figure.status is :final and not is_reopened(quarter_of(figure.month), request)
+}
+
+spec fn is_surveyed(quarter: Quarter, history: History) -> Bool {
+  any survey in history.surveys { survey.quarter == quarter }
+}
+
+spec fn is_lost(figure: Figure, history: History, request: Request) -> Bool {
+  stays_final(figure, request) and not is_surveyed(quarter_of(figure.month), history)
+}
+
+spec fn must_be_final(quarter: Quarter, previous: Published?, request: Request) -> Bool {
+  (request.final is some(last) and is_by(quarter, last))
+    or (not is_reopened(quarter, request)
+      and previous is some(release)
+      and any figure in release.figures {
+        figure.status is :final and is_by(quarter, quarter_of(figure.month))
+      })
+}
+
+spec fn is_published(month: YearMonth, previous: Published?) -> Bool {
+  previous is some(release) and any figure in release.figures {
+    figure.month == month and figure.status is not :provisional
+  }
+}
+
+// Just the right quarters are final, and just the right ones are carried over, as published.
+pub spec fn are_as_asked(
+  finals: [FinalQuarter],
+  history: History,
+  previous: Published?,
+  request: Request,
+) -> Bool {
+  fits(finals, history)
+    and (every at, survey in history.surveys {
+      (at < finals.size) == must_be_final(survey.quarter, previous, request)
+    })
+    and (every at, quarter in finals {
+      (quarter.carried is not none)
+        == (not is_reopened(quarter.survey.quarter, request)
+          and is_published(history.months[3 * at].month, previous)
+          and is_published(history.months[3 * at + 1].month, previous)
+          and is_published(history.months[3 * at + 2].month, previous))
+    })
+    and every at, quarter in finals {
+      if quarter.carried is some(months) {
+        previous is some(release) and every place, figure in months {
+          release.figures.has(figure) and figure.month == history.months[3 * at + place].month
+        }
+      }
+    }
+}
+
 pub fn final_quarters(
   history: History,
   previous: Published?,
   request: Request,
 ) -> List<FinalQuarter> {
-  claim if succeeds { fits(result, history) }
+  claim if succeeds { are_as_asked(result, history, previous, request) }
+  claim fails
+    == ((request.final is some(last) and not is_surveyed(last, history))
+      or (previous is some(release)
+        and any figure in release.figures { is_lost(figure, history, request) }))
 
   if request.final is some(last) and not history.has_survey(last) {
     fail Problem.not_surveyed(last)
@@ -82,7 +162,13 @@ pub fn final_quarters(
 
   var last_final: Quarter? = none
   if previous is some(release) {
-    for figure in release.figures[..release.final_months] {
+    for at, figure in release.figures[..release.final_months] {
+      invariant if at == 0 {
+        last_final is none
+      } else {
+        last_final == some(quarter_of(release.figures[at - 1].month))
+      }
+
       quarter = quarter_of(figure.month)
       if not request.reopens(quarter) and not history.has_survey(quarter) {
         fail Problem.lost_month(figure.month)
@@ -115,11 +201,30 @@ fn FinalQuarter.figure(self, at: Int, draft: Figure) -> Figure {
   Figure { month: draft.month, spending: shares[at], status: :final, method: months[at].method }
 }
 
+// Just the months of those quarters are final. A carried quarter keeps its methods, and its figures
+// if they add up to its total. Otherwise the total is shared by them.
+pub spec fn is_settled(figures: [Figure], finals: [FinalQuarter]) -> Bool {
+  3 * finals.size <= figures.size
+    and (every at, figure in figures { (figure.status is :final) == (at < 3 * finals.size) })
+    and every at, quarter in finals {
+      if quarter.carried is some(months) {
+        published: [Count; 3] = [months[0].spending, months[1].spending, months[2].spending]
+        are_shares(quarter_spending(figures, at), quarter.survey.spending, published)
+          and every place, month in months {
+            figures[3 * at + place].method == month.method
+              and (is_corrected(quarter) or figures[3 * at + place].spending == month.spending)
+          }
+      }
+    }
+}
+
 // The figures to publish, given this run's own.
 pub fn settle(history: History, finals: [FinalQuarter], drafts: [Figure]) -> List<Figure> {
   proved require fits(finals, history)
   proved require keeps_totals(drafts, history) and marks_provisional(drafts, history)
+  proved require every draft in drafts { draft.status is not :final }
   claim keeps_totals(result, history) and marks_provisional(result, history)
+  claim is_settled(result, finals)
   claim every at, figure in result {
     is_carried(finals, at / 3)
       or (figure.spending == drafts[at].spending and figure.method == drafts[at].method)

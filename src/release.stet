@@ -2,7 +2,7 @@
 import csv
 import time { YearMonth }
 import ./chow_lin { Fit, Model }
-import ./finality { FinalQuarter, is_carried }
+import ./finality { FinalQuarter, is_carried, is_settled }
 import ./history { Amount, Count, History }
 import ./noise { Rho }
 import ./proportional { is_in_scale, is_modest, is_proportional }
@@ -142,7 +142,11 @@ spec fn labels_figures(release: Release) -> Bool {
 // If `fixed_rho` is none, it's estimated.
 pub fn Release.new(history: History, fixed_rho: Rho?, finals: [FinalQuarter] = []) -> Release {
   proved require finality.fits(finals, history)
-  claim if succeeds { result.finals == finals and labels_figures(result) }
+  claim if succeeds {
+    result.finals == finals and is_settled(result.figures, finals)
+  }
+
+  claim if succeeds { labels_figures(result) }
   claim if succeeds { keeps_totals(result.figures, history) }
   claim if succeeds { marks_provisional(result.figures, history) }
   claim if succeeds {

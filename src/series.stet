@@ -93,6 +93,9 @@ type Units = Decimal(0)
 pub fn split(total: Amount, weights: [Count; 3]) -> [Amount; 3] {
   claim result[0] + result[1] + result[2] == total
   claim are_shares(result, total, weights)
+  claim if weights[0] + weights[1] + weights[2] == total {
+    result[0] == weights[0] and result[1] == weights[1] and result[2] == weights[2]
+  }
 
   usable: [Int; 3] = if weights == [0, 0, 0] {
     [1, 1, 1]
