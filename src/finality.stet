@@ -234,3 +234,83 @@ pub fn settle(history: History, finals: [FinalQuarter], drafts: [Figure]) -> Lis
     if at < 3 * finals.size { finals[at / 3].figure(at % 3, drafts[at]) } else { drafts[at] }
   })
 }
+
+// What a hotelier relies on: a final month that isn't reopened is still final, and has the same
+// figure unless its quarter was corrected.
+pub spec fn keeps_final(
+  previous: Published,
+  request: Request,
+  figures: [Figure],
+  finals: [FinalQuarter],
+) -> Bool {
+  every before in previous.figures {
+    if stays_final(before, request) { is_kept(before, figures, finals) }
+  }
+}
+
+spec fn is_kept(before: Figure, figures: [Figure], finals: [FinalQuarter]) -> Bool {
+  any after in figures {
+    after.month == before.month
+      and after.status is :final
+      and (after.spending == before.spending or any quarter in finals {
+        quarter.survey.quarter == quarter_of(before.month) and is_corrected(quarter)
+      })
+  }
+}
+
+proof fn month_is_kept(
+  history: History,
+  previous: Published,
+  request: Request,
+  figures: [Figure],
+  finals: [FinalQuarter],
+  at: Int,
+) {
+  require are_as_asked(finals, history, previous, request)
+  require keeps_totals(figures, history) and is_settled(figures, finals)
+  require 0 <= at < previous.figures.size
+
+  spec before = previous.figures[at]
+
+  require stays_final(before, request) and not is_lost(before, history, request)
+
+  claim is_kept(before, figures, finals)
+
+  spec now = month_serial(before.month) - 3 * history.surveys[0].quarter.serial()
+  spec (survey, place) = (now / 3, now % 3)
+  prove 0 <= now < 3 * history.surveys.size
+    and history.surveys[survey].quarter == quarter_of(before.month)
+  prove survey < finals.size
+  prove place == at % 3
+  prove every other in 0..3 {
+    previous.figures[at - place + other].month == history.months[3 * survey + other].month
+  }
+
+  prove is_published(history.months[3 * survey].month, previous)
+  prove is_published(history.months[3 * survey + 1].month, previous)
+  prove is_published(history.months[3 * survey + 2].month, previous)
+  prove finals[survey].carried is some(months) and months[place] == before
+  prove figures[now].month == before.month and figures[now].status is :final
+  prove figures[now].spending == before.spending or is_corrected(finals[survey])
+}
+
+pub proof fn final_months_are_kept(
+  history: History,
+  previous: Published,
+  request: Request,
+  figures: [Figure],
+  finals: [FinalQuarter],
+) {
+  require are_as_asked(finals, history, previous, request)
+  require every figure in previous.figures { not is_lost(figure, history, request) }
+  require keeps_totals(figures, history) and is_settled(figures, finals)
+  claim keeps_final(previous, request, figures, finals)
+
+  prove every at, before in previous.figures {
+    if stays_final(before, request) { is_kept(before, figures, finals) }
+  } by {
+    if stays_final(before, request) {
+      month_is_kept(history, previous, request, figures, finals, at)
+    }
+  }
+}

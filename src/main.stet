@@ -4,7 +4,7 @@ import csv
 import io
 import system
 import ./calendar { Quarter }
-import ./finality { Request }
+import ./finality { Request, are_as_asked, is_settled, keeps_final }
 import ./history { Activity, History, Survey }
 import ./noise { Rho }
 import ./release { Release }
@@ -153,6 +153,22 @@ spec fn is_from_inputs(release: Release, history: History, options: Options) -> 
     }
 }
 
+// The final months are those that the options and the previous release call for, and none of that
+// release's has moved unless it was reopened or corrected.
+spec fn keeps_finality(release: Release, history: History, options: Options) -> Bool {
+  request = Request { final: options.final, reopen: options.reopen }
+  is_settled(release.figures, release.finals)
+    and if options.previous is some(file) {
+      any read_release(source) returned previous {
+        source == file
+          and are_as_asked(release.finals, history, previous, request)
+          and keeps_final(previous, request, release.figures, release.finals)
+      }
+    } else {
+      are_as_asked(release.finals, history, none, request)
+    }
+}
+
 fn run(options: Options) {
   // The report is about the inputs, and has the revisions if they were asked for.
   claim before report.text(history, release, comparison) {
@@ -170,6 +186,8 @@ fn run(options: Options) {
         comparison is none
       }
   }
+
+  claim before report.text(history, release, _) { keeps_finality(release, history, options) }
 
   // That report is printed, once, and its release is the one that's saved, before that.
   claim before print(output) { last report.text returned text and text == output }
@@ -209,6 +227,10 @@ fn run(options: Options) {
   }
 
   release = Release(history, options.rho, finals) catch e { fail Failure.bad_data("{e}") }
+  if previous is some(before) {
+    proof finality.final_months_are_kept(history, before, request, release.figures, finals)
+  }
+
   comparison = previous.map(before => compare_with(before, release))
   output = report.text(history, release, comparison)
   if options.save is some(file) { save(release, file, options.inputs()) }

@@ -2,7 +2,7 @@
 import unicode
 import ./calendar { quarter_of }
 import ./chow_lin { Model }
-import ./finality { FinalQuarter }
+import ./finality { FinalQuarter, is_corrected }
 import ./history { History, Indicator }
 import ./release { Method, Reason, Release }
 import ./revisions { Comparison, Revision }
@@ -75,6 +75,13 @@ fn method_section(history: History, release: Release) -> Text {
 }
 
 fn correction_line(quarter: FinalQuarter) -> Text {
+  claim if is_corrected(quarter) {
+    result.starts_with("Corrected {quarter.survey.quarter}: its total was ")
+      and result.ends_with(" and is now " + decimal_with_commas(quarter.survey.spending) + ".\n")
+  } else {
+    result == ""
+  }
+
   old_total = quarter.corrected_from() else return ""
   (was, now) = (old_total.text().with_commas(), quarter.survey.spending.with_commas())
   "Corrected {quarter.survey.quarter}: its total was {was} and is now {now}.\n"
@@ -82,6 +89,13 @@ fn correction_line(quarter: FinalQuarter) -> Text {
 
 // This includes the blank line above it, and is empty if no month is final.
 fn final_section(finals: [FinalQuarter]) -> Text {
+  claim if finals.last() is some(last) {
+    result.starts_with("\nFinal through {last.survey.quarter}. ")
+      and result.ends_with(finals.map(correction_line).join(""))
+  } else {
+    result == ""
+  }
+
   last = finals.last() else return ""
   carried = finals.filter_map(quarter => quarter.carried)
   proportional = carried.sum(months => months.count(month => month.method is :proportional))
