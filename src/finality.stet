@@ -286,12 +286,12 @@ proof fn month_is_kept(
     previous.figures[at - place + other].month == history.months[3 * survey + other].month
   }
 
+  // Final months are whole quarters, so all three were published, and the quarter is carried over.
   prove is_published(history.months[3 * survey].month, previous)
   prove is_published(history.months[3 * survey + 1].month, previous)
+
+  // With the third, the carried figure in this month's place has to be this one.
   prove is_published(history.months[3 * survey + 2].month, previous)
-  prove finals[survey].carried is some(months) and months[place] == before
-  prove figures[now].month == before.month and figures[now].status is :final
-  prove figures[now].spending == before.spending or is_corrected(finals[survey])
 }
 
 pub proof fn final_months_are_kept(

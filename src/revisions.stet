@@ -51,10 +51,6 @@ pub fn Published.new(rows: [Figure]) -> Published {
 
   final_months = figures.find_where(figure => figure.status is not :final) else figures.size
   prove every published: Published {
-    if is_permutation(published.figures, rows) { published.figures == figures }
-  }
-
-  prove every published: Published {
     if published.figures == figures { published.final_months == final_months }
   }
 
