@@ -3,7 +3,8 @@
 Turns quarterly visitor spending into monthly estimates by the Chow-Lin method, using air arrivals,
 cruise calls and hotel nights. It prints the fit, the monthly series, provisional figures for months
 after the last survey, and the revisions since the previous release. If the regression gives a
-negative month, it allocates in proportion to hotel nights instead, and says so at the top.
+negative month, it allocates in proportion to hotel nights instead, and says so at the top. Old
+quarters can be made final, so that later releases leave their months alone.
 
 ## Running it
 Build it with `stet release -o out/visitor-spending`, and try the made-up data in example/:
@@ -21,11 +22,63 @@ on past the last. Leave a month out until all three of its indicators are in.
 | Option | What it does |
 |-|-|
 | `--save FILE` | Writes this release as CSV: `month,spending,status,method`. It can't be an input. |
-| `--previous FILE` | Lists the revisions since a saved release. Only the first three columns are needed. |
+| `--previous FILE` | Keeps a saved release's final months, and lists the revisions since it. Only the first three columns are needed. |
+| `--final QUARTER` | Makes every quarter through this one final. It has to be a surveyed quarter. |
+| `--reopen QUARTER` | Works out this quarter and all later ones afresh, even if they were final. It needs `--previous`. |
 | `--rho R` | Fixes the unexplained part's correlation from month to month, from 0 to 0.999. Higher is smoother. By default it's estimated, by maximum likelihood. |
 
 The exit code is 1 for bad data, 2 for a wrong command line or a file that can't be read, and 3 if
 output couldn't be written. NOTES.md has the finer rules.
+
+## A quarter's routine
+Add the new survey and the new months to the two inputs. Then run with the last release as
+`--previous`, name the last quarter that you want to settle, and save under a new name:
+
+    out/visitor-spending example/quarters.csv example/months.csv \
+      --previous example/previous.csv --final 2025-Q3 --save 2026-Q3.csv
+
+The report says, below the method:
+
+    Final through 2025-Q3. Months carried over: 45, of which proportional: 0.
+
+Those months keep the figures that were last published, and are saved with the status `final`. Read
+the revisions, publish, and keep the saved file. Next quarter, run with `--previous 2026-Q3.csv
+--final 2025-Q4`. Without `--final`, what was final stays final, and nothing more becomes so.
+
+- A final quarter is carried over if the previous release has all three of its months as surveyed or
+  final. Otherwise, as when its survey is new, it becomes final at this run's figures.
+- If a carried quarter's total has changed, the new total is shared in proportion to its published
+  months, and the report has a "Corrected" line for it.
+- If an old closure keeps the series proportional, make it final. A negative estimate for a carried
+  month doesn't switch the method, so the months after it can be Chow-Lin's. Each saved row has its
+  own method, which is `unknown` if the previous release didn't give one that we know.
+- For an overhaul, `--reopen 2025-Q2` frees that quarter and all later ones. Add `--final` to settle
+  them again, at the new figures.
+- A run is refused if a final month that isn't reopened has lost its survey, or if the previous
+  release's final months aren't whole quarters, running unbroken from its first month.
+
+## Limits to know
+- **The saved release is the only record of what's final.** A run without `--previous`, or with an
+  older release, doesn't know of it. And `--save` replaces any file that isn't an input of that run,
+  even a published release.
+- Some damaged files are well formed, and are accepted with no warning:
+  - A file that was cut short inside its last number, so that 42952884 is read as 42952.
+  - A number split into a column with a heading that we don't use. `2026-Q3,42,952` under
+    `quarter,spending,note` is read as 42.
+  - A last month whose year is mistyped as one before the first survey. It gets no figure.
+  - A previous release that has lost its last rows. Those months count as new, and any whole final
+    quarters among them are no longer final.
+- A mistyped total for a final quarter counts as a correction. Correcting it back may not restore
+  the months, since each correction is shared by the one before. So check every "Corrected" line,
+  and if it's wrong, mend the total and run again from the same `--previous`.
+- With fewer than five surveyed quarters, the figures are proportional. One negative month, even a
+  provisional one, makes all the months proportional that aren't carried over.
+- Proportional provisional months are valued at the latest quarter's spending per hotel night. A
+  quarter is skipped if it had fewer nights than one of those months, as in a closure or a very
+  quiet low season. If every quarter is that quiet, the busiest is used, with no warning.
+- An indicator that nearly repeats another is kept. So if hotel nights are worked out as arrivals
+  times an average stay, the regression fits their rounding errors. In the example's first six
+  quarters, that moves a month by 6%.
 
 ## Precision
 The quarters add up exactly at any size. But the regression uses floating point, so the months are
@@ -39,31 +92,44 @@ arrivals we measured 1.4 units there. These limits are measured, not proved.
 Proved of the figures, whenever there are any, and whatever the regression returns:
 - They come from just the rows that were read. No total or month is made up, repeated or dropped,
   apart from months before the first survey.
-- The three months of each surveyed quarter add up exactly to its total, and no month is negative.
-- Every month after the last survey is marked provisional, and no other is.
-- The method is proportional allocation if there are under five quarters, or if one of the
-  regression's estimates is -0.5 or less. Otherwise it's Chow-Lin.
-- With Chow-Lin, each surveyed month is less than a unit from its share of the total by the rounded
-  estimates, and each provisional month is its rounded estimate.
-- With proportional allocation, each surveyed month is less than a unit from its share by hotel
-  nights (or if there were none, by air arrivals, then cruise calls, then evenly).
+- The three months of each surveyed quarter, final or not, add up exactly to its current total, and
+  no month is negative.
+- Every month after the last survey is marked provisional, and so isn't final. No other is
+  provisional.
+- A month that's final in the previous release, and isn't reopened, is still final. It has the same
+  figure, unless its quarter was corrected.
+- Just the quarters that the options and the previous release call for are final, and just the
+  right ones are carried over. A carried month keeps the method that was read for it. It keeps its
+  figure too, unless its quarter's total has changed, and then it's less than a unit from its share
+  by the published figures.
+- The method is proportional allocation if there are under five quarters, or if the regression's
+  estimate for a month that isn't carried over is -0.5 or less. Otherwise it's Chow-Lin. Every month
+  that isn't carried over has that method's name.
+- With Chow-Lin, each surveyed month that isn't carried over is less than a unit from its share of
+  the total by the rounded estimates, and each provisional month is its rounded estimate.
+- With proportional allocation, each surveyed month that isn't carried over is less than a unit from
+  its share by hotel nights (or if there were none, by air arrivals, then cruise calls, then
+  evenly).
 - With proportional allocation, if any surveyed quarter had hotel nights, provisional months are
   valued at one quarter's spending per night. It's the latest with as many nights as each of those
   months, or failing that the busiest. So a provisional month is never more than the best quarter,
   unless it has more nights than any quarter had.
-- The revisions are just the months of the previous release that changed or went, each once and in
-  order. The counts of unchanged and new months are right.
+- The revisions are just the months of the previous release whose figure or status changed, or that
+  went, each once and in order. The counts of unchanged and new months are right.
 
 Proved of what's accepted and what's written:
-- Rows that were read pass the checks, in any order, if they're complete and have no repeats. They
-  give figures if every total times every count fits in 64 bits and every estimate is below
-  9 × 10^18. That the regression always finishes, and that the command refuses nothing else, is
-  only tested.
+- Rows that were read pass the checks, in any order, if they're complete and have no repeats, and
+  a previous release's final months are whole quarters from its first month. Working out the final
+  quarters fails just if `--final` isn't surveyed, or a final month that isn't reopened is no longer
+  surveyed. There are then figures if every total times every count fits in 64 bits, and the
+  estimate for every month that isn't carried over is below 9 × 10^18. That the regression always
+  finishes, and that the command refuses nothing else, is only tested.
 - A run that succeeds prints the report on those figures, once. It begins with the method, and after
-  a switch, with the reason.
+  a switch, with the reason. If any month is final, it then names the last final quarter, and has a
+  line for each corrected quarter, in order, with its new total.
 - The tables are given one row for each month, with its figure and any provisional mark, and one for
   each revision, with both figures and the change. The proof stops at those cells.
-- The text for `--save` has exactly those months, figures and marks, and the method.
+- The text for `--save` has exactly those months, figures, statuses and methods.
 - No file is written but the one that `--save` names, and only after a check that it's none of the
   inputs. That check is made on every run. It can't see a file that's swapped in just after it, or
   one that reaches the command through a pipe.
@@ -73,7 +139,10 @@ Only tested:
   data, both in floating point and to 90 digits. The choice of rho and of indicators is tested too.
 - Which month gets a unit that's left over, and proportional provisional months if no surveyed
   quarter had hotel nights.
-- Turning the command line and the files into rows, refusing malformed ones, and the exit codes.
+- Turning the command line and the files into rows, refusing malformed ones, the exit codes, and
+  which month a refusal names.
+- The counts of carried months, and the old total in a "Corrected" line. Generated series of
+  releases are compared with a plain model of the rules for final months.
 - Laying the cells out as tables, spelling months and quarters, the percentages and earlier statuses
   in the revisions, the month and amount quoted for a switch, and the description of the fit.
   Generated releases are run through the whole command, and the rules are checked on the text that
