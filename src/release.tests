@@ -1,4 +1,3 @@
-import arrays
 import ./samples { Counts, history_of, is_close, island }
 
 fn spending(release: Release) -> List<Int> { release.figures.map(figure => figure.spending) }
@@ -57,10 +56,11 @@ test "an estimate that's too large is refused" {
 // proportional figures are 100, 200, 300 and a provisional 400.
 fn after_carried_quarter(take estimates: List<F64>) -> Release {
   history = history_of([60, 600], [1, 1, 1, 1, 2, 3, 4].map(nights => (0, 0, Count(nights))))
-  carried = arrays.map([(0, 1), (1, 2), (2, 57)], ((at, amount)) => {
-    Figure { month: history.months[at].month, spending: amount, status: :final }
-  })
-
+  carried = [
+    Figure { month: history.months[0].month, spending: 1, status: :final },
+    Figure { month: history.months[1].month, spending: 2, status: :final },
+    Figure { month: history.months[2].month, spending: 57, status: :final },
+  ]
   finals = [
     FinalQuarter { survey: history.surveys[0], carried },
     FinalQuarter { survey: history.surveys[1], carried: none },
