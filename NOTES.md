@@ -1,10 +1,11 @@
 # Notes
 
 ## Open questions about the spec
-- **Do quarters that are added to the front become final if every final quarter is reopened?** Say
-  that the previous release began with 2025-Q1, which was final, and this run adds 2024 and has
-  `--reopen 2025-Q1`. We make 2024 final, since it's before a quarter that was final, and isn't
-  reopened itself. To keep it open, reopen from 2024-Q1.
+- **What should `--tolerance` do if leaving a month as published would break its quarter's total?**
+  Say that a quarter's months would move by +6,327, -3,942 and -2,385, and N is 5,000. Leaving the
+  last two would put the quarter 6,327 over its survey. We keep rule 1, so all three are revised,
+  though two are within N. The other way is to have the first month take up the difference where
+  that's within N too, but it would then be neither published nor the method's figure (rule 4).
 
 ## Rules that must always hold
 1. The three months of each surveyed quarter, final or not, add up exactly to its current total, in
@@ -13,18 +14,23 @@
    provisional.
 3. No month's spending is negative. If the regression gives a negative month that isn't carried
    over, all the months that aren't carried come from proportional allocation, and the report says
-   so.
-4. Otherwise those months are Chow-Lin's, apart from rounding, whose size README.md gives.
+   so. Under `--tolerance`, a month may be left as published instead.
+4. Otherwise those months are Chow-Lin's, apart from rounding, whose size README.md gives. Again,
+   under `--tolerance` a month may be left as published instead.
 5. No figure changes or disappears between two releases without showing in the revisions.
 6. Missing, repeated or malformed data is refused and never guessed at, and no input is overwritten.
 7. A final month stays final, at the same figure, from one release to the next, unless it's
    reopened, or its quarter's total was corrected and the report says so.
+8. With `--tolerance N`, no month is more than N from the figure that it would have had without the
+   option. Without it, no month is left as published for being close.
 
 ## Other rules
 ### Final quarters
 - `--final` has to name a surveyed quarter (exit 2), and makes every quarter through it final. So is
   each quarter that's final in the previous release, and any before it. An earlier `--final` undoes
   nothing.
+- A quarter that's added before a final one becomes final, unless it's reopened itself. That holds
+  even if every quarter that was final is reopened.
 - A final quarter is carried over if the previous release has all three of its months as surveyed or
   final. Otherwise it takes this run's figures.
 - A carried quarter keeps its published figures. If they miss its total, it's corrected: the total
@@ -42,6 +48,19 @@
   if they're reopened (exit 1, naming the file).
 - If any month is final, the report says through which quarter, counts the carried months (corrected
   ones too) and those of them that are proportional, and has a line for each corrected quarter.
+
+### The tolerance
+- `--tolerance` needs `--previous`, and N is a whole number, 0 or more, that fits in a signed 64-bit
+  number as any amount does (exit 2).
+- A month whose new figure is within N of its published one, up or down, is left as published,
+  unless it's in or after the quarter that `--reopen` names.
+- In a surveyed quarter, months are only left if their changes cancel out, so that it still adds up.
+  As many are left as can be, and of two pairs that would do, the earlier. The rest take their new
+  figures. So a correction to a carried quarter is always made in full, however small.
+- A month that's left has the status and method that it would have had anyway, so it can become
+  final at its published figure. The fit and the choice of method go by the new figures.
+- With the option, the report's last line counts the months that were left, even if there are none.
+  A month whose figure wouldn't have changed isn't counted.
 
 ### The figures
 - The regression has a constant. Rho is the likeliest of 0, 0.001, … 0.999, or 0 if the fit is exact.
