@@ -69,7 +69,7 @@ fn carried_months(history: History, at: Int, previous: Published?) -> [Figure; 3
 // The quarters that --final and --reopen name.
 pub data Request { final: Quarter? = none, reopen: Quarter? = none }
 
-fn Request.reopens(self, quarter: Quarter) -> Bool {
+pub fn Request.reopens(self, quarter: Quarter) -> Bool {
   @reopen is some(first) and quarter.serial() >= first.serial()
 }
 
