@@ -5,7 +5,7 @@ import io
 import system
 import ./calendar { Quarter }
 import ./finality { Request, are_as_asked, is_settled, keeps_final }
-import ./history { Activity, History, Survey }
+import ./history { Activity, Amount, History, Survey }
 import ./noise { Rho }
 import ./release { Release }
 import ./report
@@ -24,8 +24,11 @@ data Options {
   save: cli.File?,      // write this release as CSV
   final: Quarter?,      // make every quarter through this one final
   reopen: Quarter?,     // work out this quarter and all later ones afresh, even if they were final
+  tolerance: Amount?,   // leave months as published if they move by N or less, and totals allow
   rho: Rho?,            // fix the month-to-month correlation (0 to 0.999), and don't estimate it
-} where reopen is none or previous is not none, "--reopen needs --previous"
+}
+  where reopen is none or previous is not none, "--reopen needs --previous",
+    tolerance is none or previous is not none, "--tolerance needs --previous"
 
 Options is cli.Cli {
   quarters as "QUARTERS",
@@ -34,6 +37,7 @@ Options is cli.Cli {
   save as "--save FILE",
   final as "--final QUARTER",
   reopen as "--reopen QUARTER",
+  tolerance as "--tolerance N",
   rho as "--rho R"
 }
 
@@ -226,7 +230,11 @@ fn run(options: Options) {
     }
   }
 
-  release = Release(history, options.rho, finals) catch e { fail Failure.bad_data("{e}") }
+  var release = Release(history, options.rho, finals) catch e { fail Failure.bad_data("{e}") }
+  if options.tolerance is some(tolerance) and previous is some(before) {
+    release.apply_tolerance(history, before, request, tolerance)
+  }
+
   if previous is some(before) {
     proof finality.final_months_are_kept(history, before, request, release.figures, finals)
   }

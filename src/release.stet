@@ -2,20 +2,30 @@
 import csv
 import time { YearMonth }
 import ./chow_lin { Fit, Model }
-import ./finality { FinalQuarter, is_carried, is_settled }
+import ./finality { FinalQuarter, Request, is_carried, is_settled }
 import ./history { Amount, Count, History }
 import ./noise { Rho }
 import ./proportional { is_in_scale, is_modest, is_proportional }
+import ./revisions { Published }
 import ./series {
   Allocation, Figure, TooLarge, are_shares, keeps_totals, marks_provisional, quarter_spending,
 }
+import ./tolerance
 
 pub type Method = chow_lin(Model) | proportional(Reason)
 
 // Why Chow-Lin wasn't used.
 pub type Reason = too_few_quarters | negative_month(month: YearMonth, estimate: F64)
 
-pub data Release { method: Method, finals: List<FinalQuarter>, figures: List<Figure> }
+// How many months were left as published, that would have changed but for the tolerance.
+pub data Left { tolerance: Amount, months: Size }
+
+pub data Release {
+  method: Method,
+  finals: List<FinalQuarter>,
+  figures: List<Figure>,
+  left: Left? = none,
+}
 
 // An estimate in whole units, if it's one that can be published.
 spec fn whole_units(estimate: F64) -> Amount { estimate.round().to_int(low: 0) else 0 }
@@ -171,6 +181,24 @@ pub fn Release.new(history: History, fixed_rho: Rho?, finals: [FinalQuarter] = [
   }
 
   from_fit(history, chow_lin.fit(history, fixed_rho), finals)
+}
+
+// Undoes the revisions that are only trifles, and counts them.
+pub fn Release.apply_tolerance(
+  edit self,
+  history: History,
+  previous: Published,
+  request: Request,
+  limit: Amount,
+) {
+  figures = tolerance.apply(history, @figures, previous, request, limit)
+  var months = 0
+  for at, figure in figures {
+    if figure.spending != @figures[at].spending { months += 1 }
+  }
+
+  @figures = figures
+  @left = Left { tolerance: limit, months }
 }
 
 spec fn csv_line(figure: Figure) -> [u8] {

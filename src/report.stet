@@ -4,7 +4,7 @@ import ./calendar { quarter_of }
 import ./chow_lin { Model }
 import ./finality { FinalQuarter, is_corrected }
 import ./history { History, Indicator }
-import ./release { Method, Reason, Release }
+import ./release { Left, Method, Reason, Release }
 import ./revisions { Comparison, Revision }
 import ./series { Figure, keeps_totals, marks_provisional }
 
@@ -239,6 +239,11 @@ fn revisions_section(comparison: Comparison?) -> Text {
   section(revisions_title, revisions_table(found.revisions), revision_columns) + counts
 }
 
+fn tolerance_line(left: Left?) -> Text {
+  Left { tolerance, months } = left else return ""
+  "Months left as published, within the tolerance of {tolerance.with_commas()}: {months}.\n"
+}
+
 pub fn text(history: History, release: Release, comparison: Comparison?) -> Text {
   proved require keeps_totals(release.figures, history)
     and marks_provisional(release.figures, history)
@@ -254,12 +259,13 @@ pub fn text(history: History, release: Release, comparison: Comparison?) -> Text
       + provisional_section(provisional_rows(history, release.figures))
       + "\n"
       + revisions_section(comparison)
+      + tolerance_line(release.left)
 
   sections = [
     method_section(history, release) + final_section(release.finals),
     surveyed_section(surveyed_rows(history, release.figures)),
     provisional_section(provisional_rows(history, release.figures)),
-    revisions_section(comparison),
+    revisions_section(comparison) + tolerance_line(release.left),
   ]
   sections.join("\n")
 }
