@@ -6,6 +6,7 @@ import server/scenarios {
 }
 import ./chow_lin
 import ./plain_finality { Run, SavedRow }
+import ./plain_tolerance
 import ./printed { Row }
 import ./proportional
 import ./samples { island }
@@ -1266,5 +1267,108 @@ test "the tolerance leaves Chow-Lin's months too, and doesn't affect the fit" wi
     write_file("p", previous)
     expect run_command("q m --previous p --tolerance 5000 --rho 0.5")
       == CommandResult { stdout: report }
+  })
+}
+
+// Runs the command with and without the tolerance, and checks that they differ just as the plain
+// model says. Returns the rows that were saved with it.
+fn check_tolerance(
+  history: History,
+  previous: [SavedRow],
+  options: Str,
+  reopen: Text?,
+  tolerance: Int,
+) -> List<SavedRow>? {
+  lines = previous.map(row => "{row.month},{row.spending},{row.status},{row.method}\n")
+  write_file("p", "month,spending,status,method\n" + lines.join(""))
+  command = "q m --previous p{options}" + (reopen.map(name => " --reopen {name}") else "")
+  without = run_command("{command} --save fresh")
+  outcome = run_command("{command} --save out --tolerance {tolerance}")
+  if without.exit_code != 0 {
+    expect outcome == without
+    return none
+  }
+
+  expect outcome.exit_code == 0 and outcome.stderr == ""
+  fresh = plain_finality.rows_of(read_file("fresh") else panic("it was saved"))
+  saved = plain_finality.rows_of(read_file("out") else panic("it was saved"))
+  expect saved == plain_tolerance.expected_rows(fresh, previous, reopen, tolerance)
+
+  var left = 0
+  for at, row in saved {
+    expect (row.spending - fresh[at].spending).abs() <= tolerance
+    if row.spending != fresh[at].spending { left += 1 }
+  }
+
+  last_line =
+    "Months left as published, within the tolerance of {tolerance.with_commas()}: {left}.\n"
+  report = outcome.stdout.strip_suffix(last_line) else panic("the count is the last line")
+  expect report.cut_text("Monthly spending").0 == without.stdout.cut_text("Monthly spending").0
+  shown = printed.checked_rows(report, history.surveys, history.months)
+  expect saved.map(row => (row.month, row.spending)) == shown.map(row => (row.month, row.spending))
+  printed.check_revisions(report, previous.map(row => row.row()), saved.map(row => row.row()))
+  saved
+}
+
+fn nth_quarter(count: Quarters) -> Text {
+  "{calendar.quarter_of(calendar.month_at(samples.january_2020 + 3 * (count - 1)))}"
+}
+
+fn Step.options(self) -> Text {
+  (@final.map(count => " --final {nth_quarter(count)}") else "")
+    + (@vintage.rho.map(rho => " --rho {rho}") else "")
+}
+
+test "any series of releases keeps the rules for the tolerance" (
+  seed: u64,
+  first: Vintage,
+  steps: [(Step, Few); 3],
+) with scenarios {
+  with_tool(() => {
+    _ = publish(first, seed, "first", "")
+    var previous = plain_finality.rows_of(read_file("first") else panic("it was saved"))
+    for (step, size) in steps {
+      history = step.vintage.history(if step.is_restated { seed ^ 1 } else { seed })
+      write_inputs(history, seed)
+      tolerance = [0, 5000, 50_000, 500_000, Int.max_value()][size]
+      reopen = step.reopen.map(nth_quarter)
+      previous = check_tolerance(history, previous, step.options(), reopen, tolerance) else continue
+    }
+  })
+}
+
+// Real revisions seldom cancel in pairs, tie, or fall just on the tolerance.
+test "so does a release that's a few units from the previous one" (
+  step: Step,
+  seed: u64,
+  tolerance: Few,
+) with scenarios {
+  with_tool(() => {
+    _ = publish(step.vintage, 1, "first", "")
+    var previous = plain_finality.rows_of(read_file("first") else panic("it was saved"))
+    var rng = random.new(seed)
+    for edit row in previous { row.spending = (row.spending + rng.below(7) - 3).abs() }
+    reopen = step.reopen.map(nth_quarter)
+    _ = check_tolerance(step.vintage.history(1), previous, step.options(), reopen, tolerance)
+  })
+}
+
+test "a correction is made in full, even within the tolerance" with scenarios {
+  with_tool(() => {
+    expect third_release().exit_code == 0
+    expect run_command("q m --previous r2 --final 2025-Q2 --tolerance 1000").stdout
+      == run_command("q m --previous r2 --final 2025-Q2").stdout
+        + "Months left as published, within the tolerance of 1,000: 0.\n"
+  })
+}
+
+test "small changes don't pile up unpublished over several releases" with scenarios {
+  with_tool(() => {
+    write_file("r0", saved_release)
+    for at, (nights, spending) in [(41, 4000), (42, 4000), (43, 4300), (44, 4300)] {
+      write_file("m", four_months.replace(",40", ",{nights}"))
+      expect run_command("q m --previous r{at} --tolerance 200 --save r{at + 1}").exit_code == 0
+      expect read_file("r{at + 1}") == saved_release.replace("4000", "{spending}")
+    }
   })
 }

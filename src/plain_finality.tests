@@ -15,7 +15,7 @@ pub fn rows_of(saved: Str) -> List<SavedRow> {
 }
 
 // Such names sort in calendar order.
-fn quarter_name(month: Str) -> Text { "{month[..4]}-Q{(number(month[5..]) + 2) / 3}" }
+pub fn quarter_name(month: Str) -> Text { "{month[..4]}-Q{(number(month[5..]) + 2) / 3}" }
 
 pub data Run { surveys: List<Survey>, previous: List<SavedRow>, final: Text?, reopen: Text? }
 
