@@ -66,3 +66,23 @@ awk -F, 'NR == 1 { print; next } { print $1 "," $2 + 1 }' quarters.csv > correct
 # Reopening them all gives the figures of a run that never had final months.
 "$PROGRAM" quarters.csv months.csv --previous last.csv --reopen 0000-Q1 --save reopened.csv > report.txt
 cmp release.csv reopened.csv
+
+# Checks a run with this tolerance against release.csv, which was made with none.
+check_tolerance() {
+  "$PROGRAM" quarters.csv months.csv --previous previous.csv --tolerance "$1" --save left.csv > report.txt
+  left=$(paste -d, previous.csv release.csv left.csv | awk -F, -v tolerance="$1" 'NR > 1 {
+    moved = $10 - $6
+    if (moved > tolerance || -moved > tolerance || (moved != 0 && $10 != $2)) exit 1
+    if ($11 == "surveyed") excess += moved
+    if (NR % 3 == 1 && excess != 0) exit 1
+    left += moved != 0
+  } END { print left }')
+  [ "$left" -gt 0 ]
+  tail -n 1 report.txt | grep -q "^Months left as published, within the tolerance of .*: $left\\.\$"
+}
+
+# Some of the months are within 20,000 of the previous release, and all are within a billion.
+check_tolerance 20000
+if cmp -s previous.csv left.csv; then exit 1; fi
+check_tolerance 1000000000
+cmp previous.csv left.csv
