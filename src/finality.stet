@@ -87,7 +87,7 @@ spec fn is_by(quarter: Quarter, last: Quarter) -> Bool {
   quarter.year < last.year or (quarter.year == last.year and quarter.number <= last.number)
 }
 
-spec fn is_reopened(quarter: Quarter, request: Request) -> Bool {
+pub spec fn is_reopened(quarter: Quarter, request: Request) -> Bool {
   request.reopen is some(first) and is_by(first, quarter)
 }
 

@@ -143,10 +143,29 @@ fn print(output: Str) {
   }
 }
 
-// The release was made from the rows of the two files, with the rho that was asked for.
+// Only --tolerance changes the release that the method made, and then just as it should.
+spec fn follows_tolerance(
+  release: Release,
+  made: Release,
+  history: History,
+  options: Options,
+) -> Bool {
+  request = Request { final: options.final, reopen: options.reopen }
+  if options.tolerance is some(tolerance) {
+    any read_release(source) returned previous {
+      options.previous == some(source)
+        and release.is_tolerant_of(made, history, previous, request, tolerance)
+    }
+  } else {
+    identical(made, release) and release.left is none
+  }
+}
+
+// The release was made from the rows of the two files, with the rho and the tolerance that were
+// asked for.
 spec fn is_from_inputs(release: Release, history: History, options: Options) -> Bool {
   (any Release.new(given, rho, _) returned made {
-    given == history and rho == options.rho and identical(made, release)
+    given == history and rho == options.rho and follows_tolerance(release, made, history, options)
   })
     and any read_rows<Survey>(quarters) returned survey_rows {
       any read_rows<Activity>(months) returned month_rows {
@@ -192,6 +211,17 @@ fn run(options: Options) {
   }
 
   claim before report.text(history, release, _) { keeps_finality(release, history, options) }
+
+  // Whatever was published before, a reader is never more than the tolerance from the method's own
+  // figures, and every quarter still adds up.
+  claim before report.text(history, release, _) {
+    series.keeps_totals(release.figures, history)
+      and any Release.new(_, _, _) returned made {
+        made.figures.size == release.figures.size and every at, figure in release.figures {
+          (figure.spending - made.figures[at].spending).abs() <= (options.tolerance else 0)
+        }
+      }
+  }
 
   // That report is printed, once, and its release is the one that's saved, before that.
   claim before print(output) { last report.text returned text and text == output }

@@ -10,7 +10,7 @@ import ./revisions { Published }
 import ./series {
   Allocation, Figure, TooLarge, are_shares, keeps_totals, marks_provisional, quarter_spending,
 }
-import ./tolerance
+import ./tolerance { leaves_all_it_can, leaves_only_trifles }
 
 pub type Method = chow_lin(Model) | proportional(Reason)
 
@@ -156,7 +156,7 @@ pub fn Release.new(history: History, fixed_rho: Rho?, finals: [FinalQuarter] = [
     result.finals == finals and is_settled(result.figures, finals)
   }
 
-  claim if succeeds { labels_figures(result) }
+  claim if succeeds { labels_figures(result) and result.left is none }
   claim if succeeds { keeps_totals(result.figures, history) }
   claim if succeeds { marks_provisional(result.figures, history) }
   claim if succeeds {
@@ -183,6 +183,29 @@ pub fn Release.new(history: History, fixed_rho: Rho?, finals: [FinalQuarter] = [
   from_fit(history, chow_lin.fit(history, fixed_rho), finals)
 }
 
+spec fn changed_months(figures: [Figure], fresh: [Figure]) -> Int {
+  range_list(0, min(figures.size, fresh.size))
+    .count(at => figures[at].spending != fresh[at].spending)
+}
+
+// The release is `fresh` with the right months left as published, and counted.
+pub spec fn Release.is_tolerant_of(
+  self,
+  fresh: Release,
+  history: History,
+  previous: Published,
+  request: Request,
+  limit: Amount,
+) -> Bool {
+  identical(@method, fresh.method)
+    and @finals == fresh.finals
+    and leaves_only_trifles(@figures, fresh.figures, previous, request, limit)
+    and leaves_all_it_can(@figures, history, fresh.figures, previous, request, limit)
+    and @left is some(left)
+    and left.tolerance == limit
+    and left.months == changed_months(@figures, fresh.figures)
+}
+
 // Undoes the revisions that are only trifles, and counts them.
 pub fn Release.apply_tolerance(
   edit self,
@@ -191,7 +214,15 @@ pub fn Release.apply_tolerance(
   request: Request,
   limit: Amount,
 ) {
+  proved require keeps_totals(@figures, history) and marks_provisional(@figures, history)
+  proved require finality.are_as_asked(@finals, history, previous, request)
+  proved require is_settled(@figures, @finals)
+  claim @is_tolerant_of(old self, history, previous, request, limit)
+  claim keeps_totals(@figures, history) and marks_provisional(@figures, history)
+  claim is_settled(@figures, @finals)
+
   figures = tolerance.apply(history, @figures, previous, request, limit)
+  proof tolerance.finals_stay_settled(figures, history, @figures, @finals, previous, request, limit)
   var months = 0
   for at, figure in figures {
     if figure.spending != @figures[at].spending { months += 1 }

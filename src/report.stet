@@ -240,6 +240,15 @@ fn revisions_section(comparison: Comparison?) -> Text {
 }
 
 fn tolerance_line(left: Left?) -> Text {
+  claim if left is some(found) {
+    result
+      == "Months left as published, within the tolerance of "
+        + decimal_with_commas(found.tolerance)
+        + ": {found.months}.\n"
+  } else {
+    result == ""
+  }
+
   Left { tolerance, months } = left else return ""
   "Months left as published, within the tolerance of {tolerance.with_commas()}: {months}.\n"
 }
