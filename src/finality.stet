@@ -288,6 +288,8 @@ proof fn month_is_kept(
 
   // Final months are whole quarters, so all three were published, and the quarter is carried over.
   prove is_published(history.months[3 * survey].month, previous)
+
+  // The prover can do without the second, but the argument takes all three.
   prove is_published(history.months[3 * survey + 1].month, previous)
 
   // With the third, the carried figure in this month's place has to be this one.
