@@ -4,7 +4,8 @@ Turns quarterly visitor spending into monthly estimates by the Chow-Lin method, 
 cruise calls and hotel nights. It prints the fit, the monthly series, provisional figures for months
 after the last survey, and the revisions since the previous release. If the regression gives a
 negative month, it allocates in proportion to hotel nights instead, and says so at the top. Old
-quarters can be made final, so that later releases leave their months alone.
+quarters can be made final, so that later releases leave their months alone, and a tolerance
+can spare the other months a trifling revision.
 
 ## Running it
 Build it with `stet release -o out/visitor-spending`, and try the made-up data in example/:
@@ -25,6 +26,7 @@ on past the last. Leave a month out until all three of its indicators are in.
 | `--previous FILE` | Keeps a saved release's final months, and lists the revisions since it. Only the first three columns are needed. |
 | `--final QUARTER` | Makes every quarter through this one final. It has to be a surveyed quarter. |
 | `--reopen QUARTER` | Works out this quarter and all later ones afresh, even if they were final. It needs `--previous`. |
+| `--tolerance N` | Leaves a month as published if it would move by N currency units or less, so long as its quarter still adds up. It needs `--previous`. |
 | `--rho R` | Fixes the unexplained part's correlation from month to month, from 0 to 0.999. Higher is smoother. By default it's estimated, by maximum likelihood. |
 
 The exit code is 1 for bad data, 2 for a wrong command line or a file that can't be read, and 3 if
@@ -57,6 +59,23 @@ the revisions, publish, and keep the saved file. Next quarter, run with `--previ
 - A run is refused if a final month that isn't reopened has lost its survey, or if the previous
   release's final months aren't whole quarters, running unbroken from its first month.
 
+## Trifling revisions
+That run moves nine surveyed months by 0.03% or less. Add `--tolerance 5000`, and they're printed
+and saved as they were published. The report then ends:
+
+    Months revised: 47, unchanged: 9, new: 3.
+    Months left as published, within the tolerance of 5,000: 9.
+
+- **A surveyed quarter still adds up to its total, so a month within the tolerance may be revised
+  after all.** Its months are only left if their changes cancel out. Usually that means that the
+  total is the same, and all three are within the tolerance. A correction to a final quarter is
+  always made in full. Provisional months have no total, so each is left or revised by itself.
+- A month that's left has the status and method that it would have had anyway. If its status
+  changed, it's listed with a change of 0. The fit and the choice of method aren't affected.
+- The tolerance doesn't apply to the quarter that `--reopen` names, or to any later month.
+- It isn't saved, so give it on each run. Each run compares its own new figure with the published
+  one, so small changes show as soon as they add up to more than N, unless the month is carried over.
+
 ## Limits to know
 - **The saved release is the only record of what's final.** A run without `--previous`, or with an
   older release, doesn't know of it. And `--save` replaces any file that isn't an input of that run,
@@ -86,7 +105,8 @@ within a unit of exact Chow-Lin only for quarterly totals up to about 10^12. Pas
 grows with the totals: we measured 1.1 units near 7 × 10^13, 13 near 7 × 10^15 and about 1,000 near
 7 × 10^17. The limit is lower if one indicator almost repeats another. With hotel nights always
 within two of four times the arrivals, it's about 10^10 for under 10,000 arrivals a month. With more
-arrivals we measured 1.4 units there. These limits are measured, not proved.
+arrivals we measured 1.4 units there. These limits are measured, not proved. A month that's left as
+published may be up to the tolerance further off.
 
 ## What's proved, and what's tested
 Proved of the figures, whenever there are any, and whatever the regression returns:
@@ -102,9 +122,18 @@ Proved of the figures, whenever there are any, and whatever the regression retur
   right ones are carried over. A carried month keeps the method that was read for it. It keeps its
   figure too, unless its quarter's total has changed, and then it's less than a unit from its share
   by the published figures.
+- With `--tolerance N`, no month is more than N from the figure that it would have had without it.
+  Each has that figure or its published one, and the same status and method. None is left from the
+  reopened quarter on, and the fit and the method are the same.
+- Every other provisional month that's within N is left. In each other surveyed quarter, as many are
+  left as can be with the quarter still adding up. The count of months that were left is right.
 - The method is proportional allocation if there are under five quarters, or if the regression's
   estimate for a month that isn't carried over is -0.5 or less. Otherwise it's Chow-Lin. Every month
   that isn't carried over has that method's name.
+- The revisions are just the months of the previous release whose figure or status changed, or that
+  went, each once and in order. The counts of unchanged and new months are right.
+
+Proved of the figures before any tolerance. Without `--tolerance`, they're the ones published:
 - With Chow-Lin, each surveyed month that isn't carried over is less than a unit from its share of
   the total by the rounded estimates, and each provisional month is its rounded estimate.
 - With proportional allocation, each surveyed month that isn't carried over is less than a unit from
@@ -114,8 +143,6 @@ Proved of the figures, whenever there are any, and whatever the regression retur
   valued at one quarter's spending per night. It's the latest with as many nights as each of those
   months, or failing that the busiest. So a provisional month is never more than the best quarter,
   unless it has more nights than any quarter had.
-- The revisions are just the months of the previous release whose figure or status changed, or that
-  went, each once and in order. The counts of unchanged and new months are right.
 
 Proved of what's accepted and what's written:
 - Rows that were read pass the checks, in any order, if they're complete and have no repeats, and
@@ -126,7 +153,8 @@ Proved of what's accepted and what's written:
   finishes, and that the command refuses nothing else, is only tested.
 - A run that succeeds prints the report on those figures, once. It begins with the method, and after
   a switch, with the reason. If any month is final, it then names the last final quarter, and has a
-  line for each corrected quarter, in order, with its new total.
+  line for each corrected quarter, in order, with its new total. With `--tolerance`, and only then,
+  it ends with the tolerance and the count of months that were left.
 - The tables are given one row for each month, with its figure and any provisional mark, and one for
   each revision, with both figures and the change. The proof stops at those cells.
 - The text for `--save` has exactly those months, figures, statuses and methods.
@@ -143,6 +171,8 @@ Only tested:
   which month a refusal names.
 - The counts of carried months, and the old total in a "Corrected" line. Generated series of
   releases are compared with a plain model of the rules for final months.
+- Which pair of months the tolerance leaves, if two pairs would do. Generated releases are run with
+  and without the option, and compared with a plain model.
 - Laying the cells out as tables, spelling months and quarters, the percentages and earlier statuses
   in the revisions, the month and amount quoted for a switch, and the description of the fit.
   Generated releases are run through the whole command, and the rules are checked on the text that
