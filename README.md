@@ -74,7 +74,7 @@ and saved as they were published. The report then ends:
   changed, it's listed with a change of 0. The fit and the choice of method aren't affected.
 - The tolerance doesn't apply to the quarter that `--reopen` names, or to any later month.
 - It isn't saved, so give it on each run. Each run compares its own new figure with the published
-  one, so small changes show as soon as they add up to more than N, unless the month is carried over.
+  one, so small changes show once they add up to more than N, unless the month is carried over.
 
 ## Limits to know
 - **The saved release is the only record of what's final.** A run without `--previous`, or with an
@@ -125,8 +125,8 @@ Proved of the figures, whenever there are any, and whatever the regression retur
 - With `--tolerance N`, no month is more than N from the figure that it would have had without it.
   Each has that figure or its published one, and the same status and method. None is left from the
   reopened quarter on, and the fit and the method are the same.
-- Every other provisional month that's within N is left. In each other surveyed quarter, as many are
-  left as can be with the quarter still adding up. The count of months that were left is right.
+- Unless it's reopened, a provisional month that's within N is left, and so are as many of a
+  surveyed quarter's as can be with the quarter still adding up. Their count is right.
 - The method is proportional allocation if there are under five quarters, or if the regression's
   estimate for a month that isn't carried over is -0.5 or less. Otherwise it's Chow-Lin. Every month
   that isn't carried over has that method's name.
