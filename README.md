@@ -86,7 +86,10 @@ and saved as they were published. The report then ends:
     `quarter,spending,note` is read as 42.
   - A last month whose year is mistyped as one before the first survey. It gets no figure.
   - A previous release that has lost its last rows. Those months count as new, and any whole final
-    quarters among them are no longer final.
+    quarters among them are no longer final. If it has lost its first quarters, they count as new
+    too, and take this run's figures even if they were final.
+  - Ditto marks (`"`) in a column of notes. CSV reads all that's between two of them as one note, so
+    the last rows of a file can go unread.
 - A mistyped total for a final quarter counts as a correction. Correcting it back may not restore
   the months, since each correction is shared by the one before. So check every "Corrected" line,
   and if it's wrong, mend the total and run again from the same `--previous`.
@@ -97,7 +100,7 @@ and saved as they were published. The report then ends:
   quiet low season. If every quarter is that quiet, the busiest is used, with no warning.
 - An indicator that nearly repeats another is kept. So if hotel nights are worked out as arrivals
   times an average stay, the regression fits their rounding errors. In the example's first six
-  quarters, that moves a month by 6%.
+  quarters, with a stay of 4.4 nights, that moves a month by 30%.
 
 ## Precision
 The quarters add up exactly at any size. But the regression uses floating point, so the months are
@@ -109,72 +112,85 @@ arrivals we measured 1.4 units there. These limits are measured, not proved. A m
 published may be up to the tolerance further off.
 
 ## What's proved, and what's tested
-Proved of the figures, whenever there are any, and whatever the regression returns:
-- They come from just the rows that were read. No total or month is made up, repeated or dropped,
-  apart from months before the first survey.
-- The three months of each surveyed quarter, final or not, add up exactly to its current total, and
-  no month is negative.
-- Every month after the last survey is marked provisional, and so isn't final. No other is
-  provisional.
-- A month that's final in the previous release, and isn't reopened, is still final. It has the same
-  figure, unless its quarter was corrected.
-- Just the quarters that the options and the previous release call for are final, and just the
-  right ones are carried over. A carried month keeps the method that was read for it. It keeps its
-  figure too, unless its quarter's total has changed, and then it's less than a unit from its share
-  by the published figures.
-- With `--tolerance N`, no month is more than N from the figure that it would have had without it.
-  Each has that figure or its published one, and the same status and method. None is left from the
-  reopened quarter on, and the fit and the method are the same.
-- Unless it's reopened, a provisional month that's within N is left, and so are as many of a
-  surveyed quarter's as can be with the quarter still adding up. Their count is right.
-- The method is proportional allocation if there are under five quarters, or if the regression's
-  estimate for a month that isn't carried over is -0.5 or less. Otherwise it's Chow-Lin. Every month
-  that isn't carried over has that method's name.
-- The revisions are just the months of the previous release whose figure or status changed, or that
-  went, each once and in order. The counts of unchanged and new months are right.
+The proofs start from the rows and options as they were read, and hold whatever the regression
+estimates. **Reading the input, the regression itself and laying out the tables are only tested.**
 
-Proved of the figures before any tolerance. Without `--tolerance`, they're the ones published:
-- With Chow-Lin, each surveyed month that isn't carried over is less than a unit from its share of
-  the total by the rounded estimates, and each provisional month is its rounded estimate.
-- With proportional allocation, each surveyed month that isn't carried over is less than a unit from
-  its share by hotel nights (or if there were none, by air arrivals, then cruise calls, then
-  evenly).
-- With proportional allocation, if any surveyed quarter had hotel nights, provisional months are
-  valued at one quarter's spending per night. It's the latest with as many nights as each of those
-  months, or failing that the busiest. So a provisional month is never more than the best quarter,
-  unless it has more nights than any quarter had.
+Proved of every release:
+- It uses just the rows that were read. No total or month is made up, repeated or dropped, apart
+  from months before the first survey.
+- The three months of each surveyed quarter, final or not, add up exactly to its current total.
+- No month is negative.
+- Every month after the last survey is marked provisional, and no other is.
+- The method is proportional if there are under five quarters, or if the regression gives a negative
+  month (-0.5 or less) that isn't carried over. Otherwise it's Chow-Lin. Every month that isn't
+  carried over is labeled with that method.
+- The revisions list every month of the previous release that has gone, or whose figure or status
+  has changed, once and in order. They list no other, and the counts beside them are right.
 
-Proved of what's accepted and what's written:
-- Rows that were read pass the checks, in any order, if they're complete and have no repeats, and
-  a previous release's final months are whole quarters from its first month. Working out the final
-  quarters fails just if `--final` isn't surveyed, or a final month that isn't reopened is no longer
-  surveyed. There are then figures if every total times every count fits in 64 bits, and the
-  estimate for every month that isn't carried over is below 9 × 10^18. That the regression always
-  finishes, and that the command refuses nothing else, is only tested.
-- A run that succeeds prints the report on those figures, once. It begins with the method, and after
-  a switch, with the reason. If any month is final, it then names the last final quarter, and has a
-  line for each corrected quarter, in order, with its new total. With `--tolerance`, and only then,
-  it ends with the tolerance and the count of months that were left.
-- The tables are given one row for each month, with its figure and any provisional mark, and one for
-  each revision, with both figures and the change. The proof stops at those cells.
-- The text for `--save` has exactly those months, figures, statuses and methods.
-- No file is written but the one that `--save` names, and only after a check that it's none of the
-  inputs. That check is made on every run. It can't see a file that's swapped in just after it, or
-  one that reaches the command through a pipe.
+Proved of final months:
+- A final month of the previous release stays final unless it's reopened. It keeps its figure too,
+  unless its quarter's total has changed.
+- A quarter is final if `--final` covers it. It's also final if it isn't reopened, and it or a later
+  quarter was final in the previous release. No other is.
+- A final quarter is carried over exactly when it isn't reopened, and the previous release has all
+  three of its months as surveyed or final.
+- A carried month keeps its method and its figure. If its quarter's total has changed, the new total
+  is shared in proportion to the published months, to within a unit.
+
+Proved of `--tolerance N`:
+- No month is more than N from the figure that it would have had without the option. It has either
+  that figure or its published one.
+- No month is left as published in or after the reopened quarter.
+- Otherwise, every provisional month that's within N is left. In a surveyed quarter, as many are
+  left as can be with the quarter still adding up.
+- The statuses, the methods and the fit are the same as without the option.
+
+Proved of the months that aren't carried over or left as published:
+- With Chow-Lin, a quarter's total is shared in proportion to the regression's rounded estimates, to
+  within a unit. A provisional month is its rounded estimate.
+- With proportional allocation, a quarter's total is shared by hotel nights, to within a unit. If it
+  had none, it's shared by air arrivals, or failing those by cruise calls, or else evenly.
+- A proportional provisional month is its hotel nights times one quarter's spending per night, if
+  any surveyed quarter had nights. That quarter is the latest that had some, and at least as many as
+  each provisional month. Failing that, it's the busiest.
+- Such a month is never more than the largest quarterly total, unless it has more nights than any
+  whole quarter had.
+
+Proved of what's printed and saved:
+- A run that succeeds prints its report once. The report begins with the method, and the reason for
+  any switch.
+- If any month is final, it names the last final quarter, and each corrected quarter with its new
+  total.
+- With `--tolerance`, and only then, it ends with N and the right count of months that were left.
+- Before they're laid out, the tables have a row for each month, with its figure and any provisional
+  mark. They have one for each revision too, with both figures and the change.
+- The text prepared for `--save` has exactly the release's months, figures, statuses and methods.
+- No file is written but the one that `--save` names, and each run first checks that it isn't an
+  input. The check can't see an input that comes through a pipe, or a file that's swapped in just
+  afterward.
+
+Proved of what's accepted:
+- Rows may come in any order, so long as none is missing or repeated. A previous release's final
+  months also have to be whole quarters, unbroken from its first month.
+- The rules for final quarters refuse only two more things: a `--final` quarter that isn't surveyed,
+  and a final month that has lost its survey and isn't reopened.
+- No figure is refused as too large if every total times every indicator is below 9 × 10^18, and so
+  is the estimate for every month that isn't carried over.
 
 Only tested:
-- That the regression is Chow-Lin's. It's compared with the textbook's matrix formulas on generated
-  data, both in floating point and to 90 digits. The choice of rho and of indicators is tested too.
+- That the regression is Chow-Lin's, and always finishes. It's compared with the textbook's matrix
+  formulas on generated data, both in floating point and to 90 digits. The choice of rho and of
+  indicators is tested too.
+- Reading the command line and the files, refusing malformed ones, the exit codes, which month a
+  refusal names, and that the command refuses nothing else.
 - Which month gets a unit that's left over, and proportional provisional months if no surveyed
   quarter had hotel nights.
-- Turning the command line and the files into rows, refusing malformed ones, the exit codes, and
-  which month a refusal names.
 - The counts of carried months, and the old total in a "Corrected" line. Generated series of
   releases are compared with a plain model of the rules for final months.
 - Which pair of months the tolerance leaves, if two pairs would do. Generated releases are run with
   and without the option, and compared with a plain model.
-- Laying the cells out as tables, spelling months and quarters, the percentages and earlier statuses
-  in the revisions, the month and amount quoted for a switch, and the description of the fit.
-  Generated releases are run through the whole command, and the rules are checked on the text that
-  it prints and saves. So is the longest possible history.
+- Laying out the tables, spelling months and quarters, the percentages and earlier statuses in the
+  revisions, the month and amount quoted for a switch, and the description of the fit. Generated
+  releases are run through the whole command, and the rules are checked on the text that it prints
+  and saves. So is the longest possible history.
 - That the text for `--save` reaches its file, all or nothing.
