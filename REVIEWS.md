@@ -48,3 +48,50 @@ they give their own data, and "the routine's release" is the one saved by README
 6. **Is it right that a month within the tolerance can be revised?** This is NOTES.md's open
    question. With `--previous example/previous.csv --tolerance 5000`, four such months are, one by
    only 1,766. The ticket would leave them, but their quarters would then miss SPEC.md's totals.
+
+## 2027-01-07, second review, at 68974ca
+**No bug found.** This review used the program from `stet release`, and looked where the one above
+didn't. That one's six questions are still open.
+
+### What was tried
+- 500 generated histories, each changed in ways whose answer is known: other dates, shuffled rows,
+  time reversed, indicators swapped or rescaled, a smaller currency unit, more provisional months,
+  and the printed rho given back as `--rho`. All agreed, apart from rounding.
+- The example's shorter histories, closed months, a rare indicator, an estimate of exactly -0.5,
+  mending an input between releases, and running again on a run's own release.
+- The three inputs cut short at every byte, doubled, and with 7,500 one-character changes. There was
+  no panic. Also exponents, dots for thousands, headings that differ by a space, and repeated options.
+- Four kinds of signal during a save. The file was always the old release or the new one, though an
+  interrupted save leaves a hidden `.saving~` file beside it. Also `--previous` being replaced during
+  300 runs, a pipe that stalls, odd file names, and `--save` onto the standard streams.
+- 120,000 months with one survey, with every quarter corrected, and all withdrawn (under 4 s each).
+
+### For the owner to decide
+As above, these all exit with 0, and use example/ and the routine's release.
+
+7. **Should `--final` warn when it freezes figures that the inputs no longer support?** Mistype the
+   hotel nights of 2025-08 as 7200, and save a release. Mend them to 72002, and run from that
+   release with `--final 2025-Q3`. August becomes final at the mistaken 12,393,122, where the mended
+   data gives 15,635,735. It's listed with a change of 0, and nothing shows the difference.
+8. **Should a provisional Chow-Lin month that's far out of scale get a warning?** Only proportional
+   months have a bound. The largest surveyed quarter is 74,831,826, and neither run has a caution:
+   - Swap the cruise calls and hotel nights of 2026-11. It goes from 19,169,851 to 7,695,581,583.
+   - It needs no typo, on an island that's new to cruises. Set the surveyed months' calls to 0, but
+     for one in 2022-10. That call is valued at 2,941,701, so 2026-11, with 15, is 62,965,762. With
+     the one call in 2025-01 instead, it's 1,590,054. With none, it's 18,958,070.
+9. **Should a damaged final figure be taken for a corrected total?** In the routine's release, drop
+   the last digit of 2023-02. With that as `--previous`, the final months of 2023-Q1 become
+   33,281,234, 3,442,360 and 32,761,302, each of which was about 23 million. The report says "its
+   total was 48,057,492", which no survey said. README.md's advice, to mend the total, doesn't fit.
+10. **Should a repeated option be refused, and should the report say what was reopened?**
+    - The last of two is used. `--reopen 2023-Q1 --reopen 2025-Q1` leaves 2023 and 2024 final, and
+      `--previous a.csv --previous b.csv --save a.csv` ignores a.csv's final months and replaces it.
+    - `--reopen 2015-Q2`, a slip for 2025-Q2, frees all 45 final months. They're listed as
+      revisions, but the "Final through" line just goes. `--reopen 2052-Q2` does nothing.
+11. **Should `--save` spare a release that's read-only, or that it's reading through a pipe?** It
+    replaced a file of mode 444, though that was tried only as root. And
+    `cat a.csv | … --previous /dev/stdin --save a.csv` replaces a.csv, as README.md warns.
+12. **Should a closure stop switching the method in the run that makes it final?** Set 2022-Q2 to
+    3,000,000, with April's counts at 5000, 3 and 20000, and May's and June's at 0. With
+    `--final 2022-Q4` and no `--previous`, every month is proportional. Run again from that release,
+    with no new data, and the other 47 months all turn Chow-Lin, and move by up to 7%.
