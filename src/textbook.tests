@@ -51,6 +51,15 @@ pub fn covariance(rho: F64, quarters: Size) -> Matrix {
   times(aggregation(quarters, 3 * quarters), cross_covariance(rho, quarters, 3 * quarters))
 }
 
+// 1 - R² for the ordinary least squares fit of y to x, whose coefficients are (x' x)^-1 x' y.
+pub fn unexplained_share(y: [F64], x: Matrix) -> F64 {
+  b = times(invert(times(transposed(x), x)).0, times(transposed(x), column(y)))
+  fitted = values(times(x, b))
+  mean = y.sum() / F64(y.size)
+  List.filled_by(y.size, i => (y[i] - fitted[i]).powi(2)).sum()
+    / y.sum(value => (value - mean).powi(2))
+}
+
 pub data Answer { coefficients: List<F64>, estimates: List<F64>, log_likelihood: F64 }
 
 // x has a row for each month. With X = C x and W = (C V C')^-1, the coefficients are

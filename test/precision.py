@@ -36,14 +36,16 @@ def solve(a, b):
 
 
 def independent_columns(a):
-    """The positions of the columns that aren't a combination of those before them."""
+    """The positions of the columns with over 1/10,000 of their variation left to explain."""
     kept, basis = [], []
     for at, column in enumerate(transposed(a)):
+        mean = sum(column) / len(column)
+        variation = sum((x - mean) ** 2 for x in column)
         for direction in basis:
             [[weight]] = times([direction], transposed([column]))
             column = [x - weight * y for x, y in zip(column, direction)]
         length = sum(x * x for x in column).sqrt()
-        if length > Decimal("1e-60"):
+        if length > Decimal("1e-60") and length**2 > variation / 10_000:
             kept.append(at)
             basis.append([x / length for x in column])
     return kept
@@ -96,9 +98,9 @@ def saved_figures(totals, counts, rho):
         return [int(row["spending"]) for row in csv.DictReader(file)]
 
 
-ordinary, nearly_collinear = (10**12, 10_000), (10**10, 3)
+ordinary, barely_kept, left_out = (10**12, 10_000), (10**12, 300), (10**10, 3)
 for (largest_total, extra_nights), quarters, rho, seed in itertools.product(
-    [ordinary, nearly_collinear], [5, 6, 12, 40], ["0", "0.5", "0.9", "0.999"], range(5)
+    [ordinary, barely_kept, left_out], [5, 6, 12, 40], ["0", "0.5", "0.9", "0.999"], range(5)
 ):
     totals, counts = island(random.Random(seed), quarters, largest_total, extra_nights)
     figures = saved_figures(totals, counts, rho)
