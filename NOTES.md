@@ -65,9 +65,11 @@
 ### The figures
 - The regression has a constant. Rho is the likeliest of 0, 0.001, … 0.999, or 0 if the fit is exact.
 - An indicator is left out, and the report says so, if its quarterly sums don't vary or are a linear
-  combination of those before it, in the order air arrivals, cruise calls, hotel nights.
-- For those two rules, "exact" and "a linear combination" mean to one part in ten million. So an
-  indicator that only nearly repeats another is kept.
+  combination of those kept before it, in the order air arrivals, cruise calls, hotel nights.
+- For those two rules, "exact" and "a linear combination" mean to one part in ten million.
+- It's also left out, in the same words, if an ordinary least squares fit of its quarterly sums to a
+  constant and those kept before it leaves squared residuals of at most 1/10,000 of the sums' squared
+  distances from their mean. That's worked out exactly. Proportional allocation still uses it.
 - With fewer than five quarters there's no regression. The figures are proportional, and the report
   says so.
 - A fit to fewer than 12 quarters is printed with a caution.

@@ -98,18 +98,22 @@ and saved as they were published. The report then ends:
 - Proportional provisional months are valued at the latest quarter's spending per hotel night. A
   quarter is skipped if it had fewer nights than one of those months, as in a closure or a very
   quiet low season. If every quarter is that quiet, the busiest is used, with no warning.
-- An indicator that nearly repeats another is kept. So if hotel nights are worked out as arrivals
-  times an average stay, the regression fits their rounding errors. In the example's first six
-  quarters, with a stay of 4.4 nights, that moves a month by 30%.
+- **The input can't show that an indicator was worked out from another.** One is left out of the
+  regression if those before it explain all but 1/10,000 of how its quarterly sums vary, as when
+  hotel nights are arrivals times an average stay.
+  - A derived count is still kept if it's coarsely rounded, or the stay changes. In the example's
+    first six quarters, nights of arrivals × 4.4 to the nearest 5,000 move 2022-09 by 10%. Don't
+    give such counts: put 0 in every month.
+  - A true count is left out if it follows the others that closely, whatever its months show.
+  - Of two that agree, it's the later that goes, in the order air arrivals, cruise calls, hotel
+    nights. Proportional allocation follows hotel nights even if they'd be left out.
 
 ## Precision
 The quarters add up exactly at any size. But the regression uses floating point, so the months are
 within a unit of exact Chow-Lin only for quarterly totals up to about 10^12. Past that the error
 grows with the totals: we measured 1.1 units near 7 × 10^13, 13 near 7 × 10^15 and about 1,000 near
-7 × 10^17. The limit is lower if one indicator almost repeats another. With hotel nights always
-within two of four times the arrivals, it's about 10^10 for under 10,000 arrivals a month. With more
-arrivals we measured 1.4 units there. These limits are measured, not proved. A month that's left as
-published may be up to the tolerance further off.
+7 × 10^17. The limit is the same if an indicator so nearly repeats another that it's only just kept.
+It's measured, not proved. A month that's left as published may be up to the tolerance further off.
 
 ## What's proved, and what's tested
 The proofs start from the rows and options as they were read, and hold whatever the regression

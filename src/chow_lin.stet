@@ -1,9 +1,11 @@
 // The Chow-Lin method. Quarterly spending is regressed on a constant and the indicators' quarterly
 // sums, by generalized least squares. A month's estimate is that relation applied to its own
 // indicators, plus its part of the residuals.
+import big { Integer }
 import ./history { Activity, History, Indicator }
 import ./least_squares
 import ./noise { Noise, Rho }
+import ./redundancy { is_redundant }
 
 // One more than there are coefficients. With fewer, any totals at all would fit perfectly.
 pub const min_quarters = 5
@@ -23,7 +25,15 @@ fn Model.predict(self, month: Activity) -> F64 {
 // The quarterly data. The first column is the constant's, and then there's one for each indicator.
 data Design { totals: List<F64>, columns: List<List<F64>>, indicators: List<Indicator> }
 
-// Leaves out an indicator that adds nothing to those before it, as when no cruise ship ever calls.
+fn exact_sums(history: History, indicator: Indicator) -> List<Integer> {
+  List.filled_by(history.surveys.size, at => {
+    counts = history.months_of(at).map(month => month.count(indicator))
+    Integer.from_int(counts[0]).add_int(counts[1]).add_int(counts[2])
+  })
+}
+
+// Leaves out an indicator that adds next to nothing to those before it, as when no cruise ship ever
+// calls, or hotel nights were worked out from arrivals.
 fn Design.new(history: History) -> Design {
   quarters = history.surveys.size
   var columns: List<List<F64>> = [List.filled(quarters, 3.0)], indicators = List<Indicator>()
@@ -33,6 +43,8 @@ fn Design.new(history: History) -> Design {
     })
 
     if least_squares.explains(columns, sums) { continue }
+    kept = indicators.map(earlier => exact_sums(history, earlier))
+    if is_redundant(exact_sums(history, indicator), kept) { continue }
     columns.push(sums)
     indicators.push(indicator)
   }
