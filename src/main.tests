@@ -1475,3 +1475,92 @@ test "small changes don't pile up unpublished over several releases" with scenar
     }
   })
 }
+
+const example_previous: [u8] = embed "../example/previous.csv"
+
+fn loses_final(name: Str, month: Str) -> CommandResult {
+  refused(
+    2,
+    "--save would lose or change {month}, which is final in {name}. Save under another name",
+  )
+}
+
+test "a run that forgets --previous doesn't replace the routine's release" with scenarios {
+  with_example(() => {
+    write_file("p", example_previous)
+    expect run_command("q m --previous p --final 2025-Q3 --save out").exit_code == 0
+    published = read_file("out")
+    expect run_command("q m --save out") == loses_final("out", "2022-01")
+    expect read_file("out") == published
+  })
+}
+
+const final_release = """
+  month,spending,status,method
+  2025-01,1000,final,proportional
+  2025-02,2100,final,proportional
+  2025-03,2900,final,proportional
+  2025-04,4400,surveyed,proportional
+  2025-05,3100,surveyed,proportional
+  2025-06,1500,surveyed,proportional
+
+  """
+
+// Both r and draft hold `final_release`. This run's own figures for 2025-Q1 are 1, 2 and 3
+// thousand.
+fn with_final_release(scene: fn()) {
+  with_tool(() => {
+    write_file("q", two_quarters)
+    write_file("m", months_with_nights([100, 200, 300, 300, 200, 100]))
+    write_file("r", final_release)
+    write_file("draft", final_release)
+    scene()
+  })
+}
+
+test "a refused save names the first final month that would be lost or changed" with scenarios {
+  (options, month) = each(
+    ("q m --final 2025-Q1", "2025-02"),
+    ("q m --previous r --reopen 2025-Q1", "2025-01"),
+    ("q m --previous r --reopen 2025-Q1 --final 2025-Q1", "2025-02"),
+    ("corrected m --previous r", "2025-03"),
+    ("shortened m --final 2025-Q2", "2025-01"),
+  )
+  with_final_release(() => {
+    write_file("corrected", two_quarters.replace("6000", "6001"))
+    write_file("shortened", two_quarters.replace("2025-Q1,6000\n", ""))
+    expect run_command("{options} --save draft") == loses_final("draft", month)
+    expect read_file("draft") == final_release
+  })
+}
+
+test "a release can be saved over, if its final months stay as they are" with scenarios {
+  report = """
+    Final through 2025-Q2. Months carried over: 6, of which proportional: 6.
+
+    Monthly spending
+    Month    Spending  Quarter  Survey total
+    2025-01     1,000
+    2025-02     2,100
+    2025-03     2,900  2025-Q1         6,000
+    2025-04     4,400
+    2025-05     3,100
+    2025-06     1,500  2025-Q2         9,000
+
+    Provisional figures
+    None: every month has been surveyed.
+
+    Revisions since the previous release
+    Month    Previous    Now  Change  Percent  Status
+    2025-04     4,400  4,400       0    0.00%  final, was surveyed
+    2025-05     3,100  3,100       0    0.00%  final, was surveyed
+    2025-06     1,500  1,500       0    0.00%  final, was surveyed
+    Months revised: 3, unchanged: 3, new: 0.
+
+    """
+  with_final_release(() => {
+    expect run_command("q m --previous r --final 2025-Q2 --save draft")
+      == CommandResult { stdout: too_few_notice + report }
+    expect read_file("draft") == final_release.replace("surveyed", "final")
+  })
+}
