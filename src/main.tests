@@ -1,4 +1,5 @@
 // These tests run the real main on a simulated machine.
+import file_details
 import random
 import server/scenarios {
   CommandResult, check_all_or_nothing, check_concurrent, read_file, run_command, start_command,
@@ -1563,4 +1564,86 @@ test "a release can be saved over, if its final months stay as they are" with sc
       == CommandResult { stdout: too_few_notice + report }
     expect read_file("draft") == final_release.replace("surveyed", "final")
   })
+}
+
+// Each run starts from any earlier release or none, and is saved both under a new name and to
+// `out`.
+test "in any series of saves to one file, just those that would undo a final month are refused" (
+  seed: u64,
+  steps: [(Step, Few); 4],
+) with scenarios {
+  with_tool(() => {
+    var saved: Text? = none
+    for at, (step, back) in steps {
+      write_inputs(step.vintage.history(if step.is_restated { seed ^ 1 } else { seed }), seed)
+      var command = "q m{step.options()}"
+      if read_file("r{at - back}") is not none {
+        command.add(" --previous r{at - back}")
+        if step.reopen is some(count) { command.add(" --reopen {nth_quarter(count)}") }
+      }
+
+      elsewhere = run_command("{command} --save r{at}")
+      release = read_file("r{at}")
+      outcome = run_command("{command} --save out")
+      if saved is some(before)
+          and release is some(after)
+          and plain_finality.first_undone(before, after) is some(month) {
+        expect outcome == loses_final("out", month)
+      } else {
+        expect outcome == elsewhere
+        saved = release else saved
+      }
+
+      expect read_file("out") == saved
+    }
+  })
+}
+
+test "a file's final months are spared just if --previous would accept it" with scenarios {
+  (contents, is_release) = each(
+    (final_release.replace("\n", "\r\n"), true),
+    ("\u{feff}" + final_release.replace(",", " , "), true),
+    ("status,month,spending\nfinal,2025-03,1\nfinal,2025-02,1\nfinal,2025-01,1", true),
+    (final_release.replace("2025-05", "2025-04"), false),
+    (final_release.replace("2900,final", "2900,surveyed"), false),
+    (final_release.replace("4400", "4,400"), false),
+    (final_release.replace("status", "state"), false),
+    (final_release.replace("method", ""), false),
+    ("month,spending,status\n", false),
+    ("", false),
+  )
+  with_final_release(() => {
+    write_file("draft", contents)
+    expect run_command("q m --previous draft").exit_code == if is_release { 0 } else { 1 }
+    elsewhere = run_command("q m --save new")
+    outcome = run_command("q m --save draft")
+    if is_release {
+      expect outcome == loses_final("draft", "2025-01") and read_file("draft") == contents
+    } else {
+      expect outcome == elsewhere and read_file("draft") == read_file("new")
+    }
+  })
+}
+
+test "a file that can't be read isn't replaced, since it may have final months" with scenarios {
+  with_final_release(() => {
+    file_details.chmod("draft", 0o200)
+    expect run_command("q m --save draft")
+      == refused(3, "the release wasn't saved: \"draft\": access is denied")
+    expect read_file("draft") == final_release
+  })
+}
+
+test "of two runs that save at once, neither undoes the other's final months" with scenarios {
+  is_new = each(true, false)
+  commands: List<Text> = ["q m --final 2026-Q1 --save out", "q m --save out"]
+  first = each(0, 1)
+  with_tool(() => {
+    if not is_new { write_file("out", saved_release) }
+    check_concurrent(commands[first], commands[1 - first])
+  })
+}
+
+test "whatever fails, a release with final months is the old one or the new one" with scenarios {
+  with_final_release(() => check_all_or_nothing("q m --previous r --final 2025-Q2 --save draft"))
 }

@@ -14,6 +14,12 @@ pub fn rows_of(saved: Str) -> List<SavedRow> {
   })
 }
 
+// The first final month of one saved release that isn't final, at that figure, in another.
+pub fn first_undone(before: Str, after: Str) -> Text? {
+  kept = rows_of(after).map(row => row.row())
+  rows_of(before).first_where(row => row.status == "final" and not kept.has(row.row()))?.month
+}
+
 // Such names sort in calendar order.
 pub fn quarter_name(month: Str) -> Text { "{month[..4]}-Q{(number(month[5..]) + 2) / 3}" }
 

@@ -63,6 +63,19 @@ awk -F, 'NR == 1 { print; next } { print $1 "," $2 + 1 }' quarters.csv > correct
 [ "$(grep -c ' +1 .* final$' report.txt)" = 39999 ]
 [ "$(grep -c ',final,' last.csv)" = 119997 ]
 
+# Saving the corrected months over the release that they were final in is refused.
+cp final.csv published.csv
+code=0
+"$PROGRAM" corrected.csv months.csv --rho 0 --previous final.csv --save published.csv 2> error.txt || code=$?
+[ "$code" = 2 ]
+grep -q 'would lose or change 0000-0' error.txt
+cmp final.csv published.csv
+
+# The same final months can be saved over it, though, with other provisional ones.
+"$PROGRAM" quarters.csv months.csv --rho 0.5 --previous final.csv --save published.csv > report.txt
+if cmp -s final.csv published.csv; then exit 1; fi
+grep final published.csv | cmp - settled.csv
+
 # Reopening them all gives the figures of a run that never had final months.
 "$PROGRAM" quarters.csv months.csv --previous last.csv --reopen 0000-Q1 --save reopened.csv > report.txt
 cmp release.csv reopened.csv

@@ -42,6 +42,35 @@ ln months.csv other-name.csv
 expect_exit 2 "$PROGRAM" quarters.csv months.csv --save other-name.csv
 expect_text err 'would overwrite the input months.csv'
 
+# Final months are spared through a link too, and a refused run leaves nothing behind.
+expect_exit 0 "$PROGRAM" quarters.csv months.csv --final 2026-Q1 --save link.csv
+cp first.csv published.csv
+names=$(ls -A)
+expect_exit 2 "$PROGRAM" quarters.csv months.csv --save link.csv
+expect_text err 'would lose or change 2026-01, which is final in link.csv'
+expect_exit 2 sh -c 'cat first.csv | "$PROGRAM" quarters.csv months.csv \
+  --previous /dev/stdin --reopen 2026-Q1 --save first.csv'
+cmp first.csv published.csv
+[ -L link.csv ]
+[ "$(ls -A)" = "$names" ]
+
+# A pipe is written to without being read, and so is a standard stream that leads to a file.
+mkfifo pipe
+timeout 20 cat pipe > piped.csv &
+expect_exit 0 timeout 20 "$PROGRAM" quarters.csv months.csv --save pipe
+wait
+cmp piped.csv second.csv
+cat second.csv out > both
+expect_exit 0 "$PROGRAM" quarters.csv months.csv --save /dev/stdout
+cmp out both
+ln -s /dev/stdout stream
+expect_exit 0 "$PROGRAM" quarters.csv months.csv --save stream
+cmp out both
+expect_exit 0 "$PROGRAM" quarters.csv months.csv --save /dev/stderr
+cmp err second.csv
+expect_exit 0 "$PROGRAM" quarters.csv months.csv --save /dev/fd/3 3> described.csv
+cmp described.csv second.csv
+
 if [ -w /dev/full ]; then
   expect_exit 3 sh -c '"$PROGRAM" quarters.csv months.csv > /dev/full'
   expect_text err 'the output is incomplete'
