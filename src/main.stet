@@ -7,6 +7,7 @@ import ./calendar { Quarter }
 import ./finality { Request, are_as_asked, is_settled, keeps_final }
 import ./history { Activity, Amount, History, Survey }
 import ./noise { Rho }
+import ./parsing { parse_rows }
 import ./release { Release }
 import ./report
 import ./revisions { Comparison, Published }
@@ -58,35 +59,9 @@ type Failure =
   | overwrites_input(Text)
   | write_failed(Text)
 
-data StrayValue { column: Int, line: Int }
-
-StrayValue is Shown {
-  fn text(self) -> Text {
-    "column {@column} has a value but no heading, on line {@line}"
-  }
-}
-
-// A value with no heading may be the rest of a number that was split at its commas, as in 82,303.
-// Nothing can spill into the columns before the first heading, which often number the rows.
-fn refuse_stray_values(text: Str) {
-  var reader = csv.named_reader(text, ',')
-  first = reader.names.find_where(name => not name.is_blank()) else return
-  while reader.next() {
-    for at in first..reader.names.size {
-      if reader.names[at].is_blank() and not reader.row[at].is_blank() {
-        fail StrayValue { column: at + 1, line: reader.line }
-      }
-    }
-  }
-}
-
 fn read_rows<Row: csv.Csv + Owned>(file: cli.File) -> List<Row> {
   bytes = io.read(file.path()) catch e { fail Failure.read_failed("{e}") }
-  text = bytes.utf8() else fail Failure.bad_data("{file.text()}: the text isn't UTF-8")
-  refuse_stray_values(text) catch e { fail Failure.bad_data("{file.text()}: {e}") }
-  csv.decode<Row>(text, ',', csv.RecordOptions { trim_cells: true }) catch e {
-    fail Failure.bad_data("{file.text()}: {e}")
-  }
+  parse_rows<Row>(bytes) catch e { fail Failure.bad_data("{file.text()}: {e}") }
 }
 
 fn read_release(file: cli.File) -> Published {
