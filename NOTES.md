@@ -1,6 +1,9 @@
 # Notes
 
 ## Open questions about the spec
+- **Should `--save` replace a file that it may write but can't read?** `--previous` wouldn't accept
+  it, which makes it one of the files that are simply replaced. But it may be a release with final
+  months, so we keep rule 9, and refuse.
 - **What should `--tolerance` do if leaving a month as published would break its quarter's total?**
   Say that a quarter's months would move by +6,327, -3,942 and -2,385, and N is 5,000. Leaving the
   last two would put the quarter 6,327 over its survey. We keep rule 1, so all three are revised,
@@ -23,6 +26,8 @@
    reopened, or its quarter's total was corrected and the report says so.
 8. With `--tolerance N`, no month is more than N from the figure that it would have had without the
    option. Without it, no month is left as published for being close.
+9. Saving over a release never loses or changes one of its final months, and a refused run leaves
+   every file as it was.
 
 ## Other rules
 ### Final quarters
@@ -97,7 +102,11 @@
   heading, since its value may be the rest of a number such as 82,303.
 - A previous release is refused if it's empty, or skips or repeats a month.
 - The release is saved before the report is printed, and nothing is printed if saving fails.
-- `--save` replaces any file that isn't an input of that run, even a published release.
+- If `--save` names an ordinary file that `--previous` would accept, each of its final months has to
+  be final at the same figure in the new release, even with `--reopen` or a correction (exit 2,
+  naming the file and the first month that isn't). An ordinary file that can't be read isn't replaced
+  (exit 3). Any other file is, unless it's an input of that run.
+- Runs that save to one file at once take turns, and each is judged by what the last one saved.
 - Doubtful but well-formed input is accepted with no warning: a last line with no line ending, a
   number split into a named column that isn't used, a last month whose year is mistyped as one
   before the first survey, and a previous release that has lost its last rows.

@@ -22,15 +22,15 @@ on past the last. Leave a month out until all three of its indicators are in.
 
 | Option | What it does |
 |-|-|
-| `--save FILE` | Writes this release as CSV: `month,spending,status,method`. It can't be an input. |
+| `--save FILE` | Writes this release as CSV: `month,spending,status,method`. It can't be an input, or a release whose final months would be lost or changed. |
 | `--previous FILE` | Keeps a saved release's final months, and lists the revisions since it. Only the first three columns are needed. |
 | `--final QUARTER` | Makes every quarter through this one final. It has to be a surveyed quarter. |
 | `--reopen QUARTER` | Works out this quarter and all later ones afresh, even if they were final. It needs `--previous`. |
 | `--tolerance N` | Leaves a month as published if it would move by N currency units or less, so long as its quarter still adds up. It needs `--previous`. |
 | `--rho R` | Fixes the unexplained part's correlation from month to month, from 0 to 0.999. Higher is smoother. By default it's estimated, by maximum likelihood. |
 
-The exit code is 1 for bad data, 2 for a wrong command line or a file that can't be read, and 3 if
-output couldn't be written. NOTES.md has the finer rules.
+The exit code is 1 for bad data, 2 for a wrong command line, an input that can't be read or a
+`--save` that would harm a file, and 3 if output couldn't be written. NOTES.md has the finer rules.
 
 ## A quarter's routine
 Add the new survey and the new months to the two inputs. Then run with the last release as
@@ -47,6 +47,10 @@ Those months keep the figures that were last published, and are saved with the s
 the revisions, publish, and keep the saved file. Next quarter, run with `--previous 2026-Q3.csv
 --final 2025-Q4`. Without `--final`, what was final stays final, and nothing more becomes so.
 
+- **A second try needs a new name if it would undo a final month of the first,** even if that was
+  only a draft. That's so if you now give an earlier `--final` or none, reopen a final quarter, or
+  mend anything that moves a final month, such as a total. The run is refused with exit 2, and names
+  the month. If every final month stays as it was, the same name will do.
 - A final quarter is carried over if the previous release has all three of its months as surveyed or
   final. Otherwise, as when its survey is new, it becomes final at this run's figures.
 - If a carried quarter's total has changed, the new total is shared in proportion to its published
@@ -78,8 +82,14 @@ and saved as they were published. The report then ends:
 
 ## Limits to know
 - **The saved release is the only record of what's final.** A run without `--previous`, or with an
-  older release, doesn't know of it. And `--save` replaces any file that isn't an input of that run,
-  even a published release.
+  older release, doesn't know of it.
+- **`--save` only guards the final months of the file that it replaces.** It can't tell a draft from
+  a published release.
+  - Forget `--previous` and save under a new name, and nothing warns that the final months are gone.
+  - A release's other months are replaced, and so is a release that has no final months.
+  - So is any file that `--previous` would refuse, even a release with one damaged row. A file that
+    can't be read is left alone, with exit 3.
+  - It can't guard against the shell's `>`, or another program that writes at the same moment.
 - Some damaged files are well formed, and are accepted with no warning:
   - A file that was cut short inside its last number, so that 42952884 is read as 42952.
   - A number split into a column with a heading that we don't use. `2026-Q3,42,952` under
@@ -92,7 +102,7 @@ and saved as they were published. The report then ends:
     the last rows of a file can go unread.
 - A mistyped total for a final quarter counts as a correction. Correcting it back may not restore
   the months, since each correction is shared by the one before. So check every "Corrected" line,
-  and if it's wrong, mend the total and run again from the same `--previous`.
+  and if it's wrong, mend the total and run again from the same `--previous`, under a new name.
 - With fewer than five surveyed quarters, the figures are proportional. One negative month, even a
   provisional one, makes all the months proportional that aren't carried over.
 - Proportional provisional months are valued at the latest quarter's spending per hotel night. A
@@ -172,6 +182,10 @@ Proved of what's printed and saved:
 - No file is written but the one that `--save` names, and each run first checks that it isn't an
   input. The check can't see an input that comes through a pipe, or a file that's swapped in just
   afterward.
+- Before `--save` writes to an ordinary file, it reads it. If that's a release, the new one has each
+  of its final months as final, at the same figure. This is checked on every save, and the check is
+  proved to find the first month that would be lost or changed, if and only if there is one. Telling
+  that a file is ordinary, and that it's a release, is only tested.
 
 Proved of what's accepted:
 - Rows may come in any order, so long as none is missing or repeated. A previous release's final
@@ -197,4 +211,6 @@ Only tested:
   revisions, the month and amount quoted for a switch, and the description of the fit. Generated
   releases are run through the whole command, and the rules are checked on the text that it prints
   and saves. So is the longest possible history.
-- That the text for `--save` reaches its file, all or nothing.
+- That the text for `--save` reaches its file, all or nothing, that a refused run changes no file,
+  and that two runs at once can't undo each other's final months. Generated series of saves to one
+  file are compared with a plain model.

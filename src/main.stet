@@ -1,6 +1,7 @@
 // The command itself: it reads the files, saves the release and prints the report.
 import cli
 import csv
+import file_changes { Snapshot }
 import io
 import system
 import ./calendar { Quarter }
@@ -10,12 +11,14 @@ import ./noise { Rho }
 import ./parsing { parse_rows }
 import ./release { Release }
 import ./report
-import ./revisions { Comparison, Published }
+import ./revisions { Comparison, Published, has_final_months_of }
 import ./series { Figure }
 
-// There's no other way to write a file, so the claims on `run` cover every write.
-claim never uses files except [files.read, io.save_or_print]
-claim never uses io.save_or_print except [run]
+// There's no other way to write a file, so the claims below cover every write.
+claim never uses files except [files.read, io.save_or_print, Snapshot.replace_if_unchanged]
+claim never uses io.save_or_print except [write_release]
+claim never uses Snapshot.replace_if_unchanged except [write_release]
+claim never uses write_release except [run]
 
 // Turns quarterly visitor spending into monthly estimates that keep every quarterly total.
 data Options {
@@ -57,6 +60,7 @@ type Failure =
   | read_failed(Text)
   | not_surveyed(Text)
   | overwrites_input(Text)
+  | undoes_final(Text)
   | write_failed(Text)
 
 fn read_rows<Row: csv.Csv + Owned>(file: cli.File) -> List<Row> {
@@ -73,26 +77,94 @@ fn read_release(file: cli.File) -> Published {
   Published(rows) catch e { fail Failure.bad_data("{file.text()}: {e}") }
 }
 
+fn as_published(release: Release) -> Published {
+  claim result == Published(release.figures)
+
+  Published(release.figures) catch _ { panic("a release is one that can be read back") }
+}
+
 fn compare_with(previous: Published, release: Release) -> Comparison {
   claim result == revisions.compare(previous, Published(release.figures))
 
-  current = Published(release.figures) catch _ { panic("a release is one that can be read back") }
-  revisions.compare(previous, current)
+  revisions.compare(previous, as_published(release))
 }
 
 spec fn is_other_file(output: Path, input: cli.File) -> Bool {
   any io.is_same_file(first, second) returned false { first == output and second == input.path() }
 }
 
+// This is none if --previous wouldn't accept the contents.
+fn parse_release(contents: [u8]) -> Published? {
+  Published(parse_rows<Figure>(contents)) catch _ { none }
+}
+
+// A name that's free counts too, since another run may be about to save there.
+fn is_ordinary_file(path: Path) -> Bool {
+  found = io.stat(path) else return true
+  found.kind is :file
+}
+
+// If the file held a release, this one has all its final months, as final and at the same figures.
+spec fn spares(release: Release, seen: Snapshot) -> Bool {
+  if seen.bytes is some(contents) {
+    any parse_release(parsed) returned found {
+      parsed == contents
+        and if found is some(replaced) { has_final_months_of(release.figures, replaced) }
+    }
+  }
+}
+
+// Writes the release, unless that would undo a final month of the one that's there.
+fn write_release(release: Release, output: cli.File) {
+  claim before file_changes.snapshot(path, _) { path == output.path() }
+  claim before is_ordinary_file(path) { path == output.path() }
+  claim before Snapshot.replace_if_unchanged(seen, path, contents, _) {
+    path == output.path() and contents == release.csv_text() and spares(release, seen)
+  }
+
+  claim before io.save_or_print(path, _) { path == some(output.path()) }
+  claim before io.save_or_print(_, _) {
+    (last is_ordinary_file returned false)
+      or (last file_changes.snapshot returned seen and spares(release, seen))
+  }
+
+  text = release.csv_text()
+  while is_ordinary_file(output.path()) {
+    seen = file_changes.snapshot(output.path())
+    if seen.bytes is some(contents)
+        and parse_release(contents) is some(replaced)
+        and revisions.first_undone(replaced, as_published(release)) is some(month) {
+      problem = "--save would lose or change {month}, which is final in {output.text()}"
+      fail Failure.undoes_final("{problem}. Save under another name")
+    }
+
+    seen.replace_if_unchanged(output.path(), text) catch e {
+      // Another run has saved first, and may have made more months final.
+      if e.reason is :changed { continue }
+
+      // A name such as /dev/stdout can lead to an ordinary file, but can only be written through.
+      if e.reason is :invalid | :denied { break }
+      fail e
+    }
+
+    return
+  }
+
+  io.save_or_print(output.path(), add => add(text))
+}
+
 // The previous release counts as an input. If it were replaced, a second run would show no
 // revisions, and what had been published would be lost.
 fn save(release: Release, output: cli.File, inputs: [cli.File]) {
-  claim before io.save_or_print(path, _) {
-    path == some(output.path()) and every input in inputs { is_other_file(output.path(), input) }
+  claim before write_release(written, file) {
+    identical(written, release)
+      and file == output
+      and every input in inputs { is_other_file(output.path(), input) }
   }
 
   claim if succeeds {
-    any io.save_or_print(path, _) returned _ { path == some(output.path()) }
+    (any io.save_or_print(path, _) returned _ { path == some(output.path()) })
+      or any Snapshot.replace_if_unchanged(_, path, _, _) returned _ { path == output.path() }
   }
 
   for input in inputs {
@@ -105,7 +177,7 @@ fn save(release: Release, output: cli.File, inputs: [cli.File]) {
     }
   }
 
-  io.save_or_print(output.path(), add => add(release.csv_text())) catch e {
+  write_release(release, output) catch io.Error(e) {
     fail Failure.write_failed("the release wasn't saved: {e}")
   }
 }
@@ -215,9 +287,8 @@ fn run(options: Options) {
   claim never uses Stdout except [print, save]
 
   // Only the file that --save names is written, and only once it's known not to be an input.
-  claim before io.save_or_print(out, _) {
-    options.save is some(file)
-      and out == some(file.path())
+  claim before write_release(_, file) {
+    options.save == some(file)
       and is_other_file(file.path(), options.quarters)
       and is_other_file(file.path(), options.months)
       and if options.previous is some(previous) { is_other_file(file.path(), previous) }
@@ -260,8 +331,8 @@ fn main() -> u8 {
   run(options) catch failure {
     return match failure {
       :bad_data(message) => report_error(1, message)
-      :read_failed(message) | :not_surveyed(message) | :overwrites_input(message) =>
-        report_error(2, message)
+      :read_failed(message) | :not_surveyed(message) => report_error(2, message)
+      :overwrites_input(message) | :undoes_final(message) => report_error(2, message)
       :write_failed(message) => report_error(3, message)
     }
   }
