@@ -1647,3 +1647,52 @@ test "of two runs that save at once, neither undoes the other's final months" wi
 test "whatever fails, a release with final months is the old one or the new one" with scenarios {
   with_final_release(() => check_all_or_nothing("q m --previous r --final 2025-Q2 --save draft"))
 }
+
+test "a wild provisional figure gets a caution, and is saved as it is" with scenarios {
+  ending = """
+    Provisional figures
+    Month         Spending  Quarter  Status
+    2026-10     11,887,395  2026-Q4  provisional
+    2026-11  7,695,581,583  2026-Q4  provisional
+    Caution: 2026-11 is out of scale with the surveyed months (8,113,203 to 27,661,143).
+
+    Revisions since the previous release
+    No previous release was given (see --previous).
+
+    """
+  with_example(() => {
+    usual = run_command("q m").stdout.cut_text("Provisional figures").0
+    write_file("m", example_months.utf8_lossy().replace("16186,15,82303", "16186,82303,15"))
+    expect run_command("q m --save out") == CommandResult { stdout: usual + ending }
+    expect (read_file("out") else "").ends_with("\n2026-11,7695581583,provisional,chow-lin\n")
+  })
+}
+
+test "just twice the largest month or half the smallest is in scale, and no further"
+    with scenarios {
+  report = """
+    Monthly spending
+    Month    Spending  Quarter  Survey total
+    2025-04     1,000
+    2025-05     2,000
+    2025-06     3,000  2025-Q2         6,000
+
+    Provisional figures
+    Month    Spending  Quarter  Status
+    2025-07     6,000  2025-Q3  provisional
+    2025-08     6,001  2025-Q3  provisional
+    2025-09       500  2025-Q3  provisional
+    2025-10       499  2025-Q4  provisional
+    Caution: 2025-08 is out of scale with the surveyed months (1,000 to 3,000).
+    Caution: 2025-10 is out of scale with the surveyed months (1,000 to 3,000).
+
+    Revisions since the previous release
+    No previous release was given (see --previous).
+
+    """
+  with_tool(() => {
+    write_file("q", "quarter,spending\n2025-Q2,6000\n")
+    write_file("m", months_with_nights([0, 0, 0, 1000, 2000, 3000, 6000, 6001, 500, 499]))
+    expect run_command("q m") == CommandResult { stdout: too_few_notice + report }
+  })
+}
