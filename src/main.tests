@@ -1386,6 +1386,10 @@ fn check_tolerance(
   lines = previous.map(row => "{row.month},{row.spending},{row.status},{row.method}\n")
   write_file("p", "month,spending,status,method\n" + lines.join(""))
   command = "q m --previous p{options}" + (reopen.map(name => " --reopen {name}") else "")
+
+  // An earlier release under these names may have final months, which can't be saved over.
+  io.remove("fresh")
+  io.remove("out")
   without = run_command("{command} --save fresh")
   outcome = run_command("{command} --save out --tolerance {tolerance}")
   if without.exit_code != 0 {
