@@ -564,7 +564,7 @@ fn publish(vintage: Vintage, seed: u64, name: Str, options: Str) -> Outcome {
     } else {
       method = "chow-lin"
       expect report.starts_with("Method: Chow-Lin\n") and not report.contains("Switched")
-      expect report.contains("Caution") == (vintage.quarters < 12)
+      expect report.contains("Caution: with under") == (vintage.quarters < 12)
     }
   }
 
@@ -1699,4 +1699,38 @@ test "just twice the largest month or half the smallest is in scale, and no furt
     write_file("m", months_with_nights([0, 0, 0, 1000, 2000, 3000, 6000, 6001, 500, 499]))
     expect run_command("q m") == CommandResult { stdout: too_few_notice + report }
   })
+}
+
+// The previous release sets every figure: 2020-Q1 is carried over, and the tolerance leaves the
+// rest as published. So the cautions can't go by the method's own figures.
+fn check_cautions(surveyed: [Int], provisional: [Int]) {
+  totals: List<Amount> = [surveyed[..3].sum(), surveyed[3..].sum()]
+  history = samples.history_of(totals, List.filled(6 + provisional.size, (1, 1, 1)))
+  var previous = "month,spending,status\n"
+  for at, spending in surveyed + provisional {
+    status = if at < 3 { "final" } else if at < 6 { "surveyed" } else { "provisional" }
+    previous.add("{history.months[at].month},{spending},{status}\n")
+  }
+
+  with_tool(() => {
+    write_inputs(history, 1)
+    write_file("p", previous)
+    outcome = run_command("q m --previous p --tolerance {Int.max_value()}")
+    expect outcome.exit_code == 0 and outcome.stderr == ""
+    rows = printed.checked_rows(outcome.stdout, history.surveys, history.months)
+    expect rows.map(row => row.spending) == surveyed + provisional
+  })
+}
+
+test "every provisional month that's out of scale gets a caution, and no other" (
+  least: Few,
+  extra: [Few; 6],
+) with scenarios {
+  check_cautions(extra.map(units => least + units), List.filled_by(18, at => Int(at)))
+}
+
+test "that holds where twice a figure doesn't fit in 64 bits" with scenarios {
+  (half, most) = (Int.max_value() / 2, Int.max_value())
+  largest = each(half, half + 1, most)
+  check_cautions([0, largest, 0, 1, 2, 3], [0, half, half + 1, most - 1, most])
 }

@@ -22,7 +22,19 @@ pub fn saved_rows(saved: Str, method: Str) -> List<Row> {
   })
 }
 
-// Returns the rows of both tables, after checking their totals, months and marks.
+// The lines that have to follow the provisional table.
+fn cautions(rows: [Row]) -> List<Text> {
+  surveyed = rows.filter(row => row.status != "provisional").map(row => row.spending).sorted()
+  range = "{surveyed[0].with_commas()} to {surveyed[surveyed.size - 1].with_commas()}"
+  wild = rows.filter(row => {
+    surveyed.all(other => row.spending > 2 * i128(other))
+      or surveyed.all(other => 2 * i128(row.spending) < other)
+  })
+
+  wild.map(row => "Caution: {row.month} is out of scale with the surveyed months ({range}).")
+}
+
+// Returns the rows of both tables, after checking their totals, months, marks and cautions.
 pub fn checked_rows(report: Str, surveys: [Survey], months: [Activity]) -> List<Row> {
   surveyed = section(report, "Monthly spending")[1..]
   expect surveyed.size == 3 * surveys.size
@@ -38,7 +50,9 @@ pub fn checked_rows(report: Str, surveys: [Survey], months: [Activity]) -> List<
   })
 
   // The first line is the header, or else says that there are none.
-  for words in section(report, "Provisional figures")[1..] {
+  provisional = section(report, "Provisional figures")[1..]
+  later = months.size - surveyed.size
+  for words in provisional[..later] {
     month_number = number(words[0][5..])
     expect words[2..] == ["{words[0][..4]}-Q{(month_number - 1) / 3 + 1}", "provisional"]
     rows.push(Row { month: words[0], spending: number(words[1]), status: "provisional" })
@@ -46,6 +60,7 @@ pub fn checked_rows(report: Str, surveys: [Survey], months: [Activity]) -> List<
 
   expect rows.map(row => row.month) == months.map(activity => "{activity.month}")
   expect rows.all(row => row.spending >= 0)
+  expect provisional[later..].map(words => words.join(" ")) == cautions(rows)
   rows
 }
 
