@@ -28,6 +28,8 @@
    option. Without it, no month is left as published for being close.
 9. Saving over a release never loses or changes one of its final months, and a refused run leaves
    every file as it was.
+10. Every provisional month that's out of scale gets a caution, and no other month does. That's one
+    that's more than twice the largest surveyed month, or less than half the smallest.
 
 ## Other rules
 ### Final quarters
@@ -87,8 +89,11 @@
   those cruise calls, and otherwise is split evenly.
 - A proportional provisional month is its hotel nights times the spending per night in the latest
   surveyed quarter that had any, and as many as each provisional month. If none had that many, it's
-  the latest of the busiest, with no warning. If none had any, the same goes for air arrivals and
+  the latest of the busiest, without saying so. If none had any, the same goes for air arrivals and
   then cruise calls, and failing those it's a third of the last total, rounded down.
+- The cautions for months that are out of scale go by the figures as printed, after any tolerance,
+  and count final months as surveyed. They're in month order, straight under the provisional table,
+  and change no figure, saved file or exit code.
 - Indicators from before the first survey are ignored, and those months get no figures. Their rows
   have to be well formed, but may skip or repeat a month.
 - Each run fits the whole history again, so a new survey usually revises every month that isn't

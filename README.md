@@ -107,7 +107,18 @@ and saved as they were published. The report then ends:
   provisional one, makes all the months proportional that aren't carried over.
 - Proportional provisional months are valued at the latest quarter's spending per hotel night. A
   quarter is skipped if it had fewer nights than one of those months, as in a closure or a very
-  quiet low season. If every quarter is that quiet, the busiest is used, with no warning.
+  quiet low season. If every quarter is that quiet, the busiest is used, without saying so.
+- **The input can't show whether a wild provisional figure is a typo or true.** One that's more than
+  twice the largest surveyed month, or less than half the smallest, gets a line under its table:
+
+      Caution: 2026-11 is out of scale with the surveyed months (8,113,203 to 27,661,143).
+
+  Check that month's counts. Sparse but true ones can do it too, such as a history with one cruise
+  call, or a quarter with a handful of hotel nights.
+  - It's only a caution. The figure is printed and saved as it is, the exit code is 0, and the saved
+    file doesn't carry the line.
+  - A wrong figure inside those bounds gets none, whatever the season, and nor does a surveyed month.
+  - One extreme surveyed month widens the bounds. After a month of 0, nothing is too small.
 - **The input can't show that an indicator was worked out from another.** One is left out of the
   regression if those before it explain all but 1/10,000 of how its quarterly sums vary, as when
   hotel nights are arrivals times an average stay.
@@ -178,6 +189,9 @@ Proved of what's printed and saved:
 - With `--tolerance`, and only then, it ends with N and the right count of months that were left.
 - Before they're laid out, the tables have a row for each month, with its figure and any provisional
   mark. They have one for each revision too, with both figures and the change.
+- Straight under the provisional table, there's a caution for each provisional month that's more than
+  twice the largest surveyed or final month, or less than half the smallest, and for no other. They
+  come in month order, and quote those two figures.
 - The text prepared for `--save` has exactly the release's months, figures, statuses and methods.
 - No file is written but the one that `--save` names, and each run first checks that it isn't an
   input. The check can't see an input that comes through a pipe, or a file that's swapped in just

@@ -1,4 +1,5 @@
 // The text that the command prints.
+import time { YearMonth }
 import unicode
 import ./calendar { quarter_of }
 import ./chow_lin { Model }
@@ -6,6 +7,7 @@ import ./finality { FinalQuarter, is_corrected }
 import ./history { History, Indicator }
 import ./release { Left, Method, Reason, Release }
 import ./revisions { Comparison, Revision }
+import ./scale { Scale }
 import ./series { Figure, keeps_totals, marks_provisional }
 
 fn section(title: Str, rows: [List<Text>], alignments: [unicode.Align]) -> Text {
@@ -165,6 +167,24 @@ fn provisional_section(rows: [List<Text>]) -> Text {
   section("Provisional figures", [header] + rows, [:left, :right])
 }
 
+fn caution_line(month: YearMonth, scale: Scale) -> Text {
+  claim result
+    == "Caution: {month} is out of scale with the surveyed months ("
+      + decimal_with_commas(scale.smallest)
+      + " to "
+      + decimal_with_commas(scale.largest)
+      + ").\n"
+
+  range = "{scale.smallest.with_commas()} to {scale.largest.with_commas()}"
+  "Caution: {month} is out of scale with the surveyed months ({range}).\n"
+}
+
+fn caution_lines(scale: Scale) -> Text {
+  claim result == scale.outliers.map(month => caution_line(month, scale)).join("")
+
+  scale.outliers.map(month => caution_line(month, scale)).join("")
+}
+
 fn sign(change: Int) -> Str {
   if change > 0 { "+" } else if change < 0 { "-" } else { "" }
 }
@@ -266,6 +286,7 @@ pub fn text(history: History, release: Release, comparison: Comparison?) -> Text
       + surveyed_section(surveyed_rows(history, release.figures))
       + "\n"
       + provisional_section(provisional_rows(history, release.figures))
+      + caution_lines(Scale(release.figures))
       + "\n"
       + revisions_section(comparison)
       + tolerance_line(release.left)
@@ -273,7 +294,8 @@ pub fn text(history: History, release: Release, comparison: Comparison?) -> Text
   sections = [
     method_section(history, release) + final_section(release.finals),
     surveyed_section(surveyed_rows(history, release.figures)),
-    provisional_section(provisional_rows(history, release.figures)),
+    provisional_section(provisional_rows(history, release.figures))
+      + caution_lines(Scale(release.figures)),
     revisions_section(comparison) + tolerance_line(release.left),
   ]
   sections.join("\n")

@@ -99,3 +99,9 @@ check_tolerance 20000
 if cmp -s previous.csv left.csv; then exit 1; fi
 check_tolerance 1000000000
 cmp previous.csv left.csv
+
+# With one tiny survey, every later month is out of scale.
+printf 'quarter,spending\n0000-Q1,3\n' > one.csv
+sed '2,4s/[0-9]*$/1/' months.csv > quiet.csv
+"$PROGRAM" one.csv quiet.csv > report.txt
+[ "$(grep -c '^Caution: .* is out of scale with the surveyed months (1 to 1)\.$' report.txt)" = 119997 ]
