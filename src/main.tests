@@ -1734,3 +1734,24 @@ test "that holds where twice a figure doesn't fit in 64 bits" with scenarios {
   largest = each(half, half + 1, most)
   check_cautions([0, largest, 0, 1, 2, 3], [0, half, half + 1, most - 1, most])
 }
+
+test "any option that's given twice is refused, and nothing is saved" with scenarios {
+  options = [
+    ("--previous", "r", "draft"),
+    ("--save", "out", "other"),
+    ("--final", "2025-Q1", "2025-Q2"),
+    ("--reopen", "2025-Q1", "2025-Q2"),
+    ("--tolerance", "0", "500"),
+    ("--rho", "0", "0.5"),
+  ]
+  (name, value, other_value) = options[each(0..options.size)]
+  again = "{name}{each(" ", "=")}{each(value, other_value)}"
+  once = options.map(option => "{option.0} {option.1}").join(" ")
+  with_final_release(() => {
+    outcome = run_command(each("q m {once} {again}", "{again} q m {once}"))
+    expect outcome.exit_code == 2 and outcome.stdout == ""
+    expect outcome.stderr.contains("{name} was given twice")
+    expect read_file("out") is none and read_file("other") is none
+    expect run_command("q m {once}").exit_code == 0
+  })
+}
