@@ -29,8 +29,9 @@ on past the last. Leave a month out until all three of its indicators are in.
 | `--tolerance N` | Leaves a month as published if it would move by N currency units or less, so long as its quarter still adds up. It needs `--previous`. |
 | `--rho R` | Fixes the unexplained part's correlation from month to month, from 0 to 0.999. Higher is smoother. By default it's estimated, by maximum likelihood. |
 
-The exit code is 1 for bad data, 2 for a wrong command line, an input that can't be read or a
-`--save` that would harm a file, and 3 if output couldn't be written. NOTES.md has the finer rules.
+An option that's given twice is refused, even with the same value. The exit code is 1 for bad data,
+2 for a wrong command line, an input that can't be read or a `--save` that would harm a file, and 3
+if output couldn't be written. NOTES.md has the finer rules.
 
 ## A quarter's routine
 Add the new survey and the new months to the two inputs. Then run with the last release as
