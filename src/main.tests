@@ -77,7 +77,7 @@ test "a bad total is refused, with its line" with scenarios {
     ("2026-Q1,", "spending: is empty, but must be a whole number"),
     ("2026-Q1,6,000", "a row has a different number of cells than the header"),
     ("2026-Q1,\"6,000\"", "spending: must be a whole number"),
-    ("2026-Q1,9223372036854775808", "spending: must be a whole number"),
+    ("2026-Q1,9223372036854775808", "spending: is too large"),
     ("2026-Q5,6000", "quarter: must be a quarter, such as 2026-Q1"),
   )
   with_tool(() => {
