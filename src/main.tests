@@ -153,6 +153,76 @@ test "each indicator has to be a whole number that isn't negative" with scenario
   })
 }
 
+// Puts the cell in each column of numbers of each input, and expects that it's refused for this
+// reason, or else read. It's on line 4, after a note of two lines, and beside a huge unused number.
+fn check_number(cell: Str, reason: Str?) {
+  (name, at) = each(("q", 1), ("m", 1), ("m", 2), ("m", 3), ("p", 1))
+  quarters = "quarter, spending\n2025-Q1,1\n2025-Q2,1\n"
+  months = months_with_nights([4, 4, 4, 4, 4, 4])
+  files = Map.of_pairs([("q", "{quarters}"), ("m", months), ("p", "{saved_release}")])
+  var rows = files[name].lines().map(line => line.split(',').map(part => "{part}"))
+  rows[2][at] = cell
+  for line, edit row in rows {
+    row.push(if line == 0 { "note" } else if line == 1 { "\"two\nlines\"" } else { "9".repeat(30) })
+  }
+
+  with_tool(() => {
+    for file, contents in files { write_file(file, contents) }
+    write_file(name, rows.map(row => row.join(",")).join("\n"))
+    outcome = run_command("q m --previous p")
+    if reason is some(message) {
+      expect outcome == refused(1, "{name}: {rows[0][at]}: {message}, on line 4")
+    } else {
+      expect outcome.exit_code == 0
+    }
+  })
+}
+
+type Shift = Int where 0 <= it <= 20
+
+test "a number is refused just if it's out of range, and for its true reason" (
+  digits: u64,
+  shift: Shift,
+) with scenarios {
+  number = "{digits}" + "0".repeat(shift)
+  fits = number.to_int() is not none
+  check_number(number, if fits { none } else { "is too large" })
+}
+
+test "that holds at the limits, however the number is spelled" with scenarios {
+  (cell, reason): (Str, Str?) = each(
+    ("9223372036854775807", none),
+    ("0009223372036854775807", none),
+    ("9223372036854775808", "is too large"),
+    (" +09223372036854775808\t", "is too large"),
+    ("\"18446744073709551616\"", "is too large"),
+    ("9223372036854775808.00", "is too large"),
+    ("999999999999999.0", none),
+    ("1000000000000000.0", "is too large to be written with a decimal point"),
+    ("-9223372036854775808", "can't be negative"),
+    ("-9223372036854775809", "can't be negative"),
+    ("-1000000000000000.0", "can't be negative"),
+    ("9223372036854775808.5", "must be a whole number"),
+    ("9223372036854775808x", "must be a whole number"),
+    ("+-9223372036854775808", "must be a whole number"),
+    ("5.", "must be a whole number"),
+    ("-", "must be a whole number"),
+  )
+  check_number(cell, reason)
+}
+
+test "no number is too long to be called too large" with scenarios {
+  check_number("9".repeat(6000), "is too large")
+}
+
+test "a large number isn't called too large where a date belongs" with scenarios {
+  with_tool(() => {
+    write_file("q", "quarter,spending\n9223372036854775808,1\n")
+    expect run_command("q m")
+      == refused(1, "q: quarter: must be a quarter, such as 2026-Q1, on line 2")
+  })
+}
+
 test "files that can't be read, or are the wrong way round, are refused" with scenarios {
   with_tool(() => {
     expect run_command("q x") == refused(2, "\"x\": no such file or folder")
