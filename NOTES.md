@@ -105,6 +105,9 @@
   method alone isn't. New months are only counted.
 - Other columns are ignored. But one with no heading has to be empty, unless it's before the first
   heading, since its value may be the rest of a number such as 82,303.
+- A whole number past 2^63 - 1, in any column of numbers that's read, is refused as "too large" (exit
+  1, naming the file, column and line). So is one of 10^15 or more that's written with a decimal
+  point. A negative one "can't be negative" at any size, and an exponent, as in 1e19, is never read.
 - A previous release is refused if it's empty, or skips or repeats a month.
 - The release is saved before the report is printed, and nothing is printed if saving fails.
 - If `--save` names an ordinary file that `--previous` would accept, each of its final months has to

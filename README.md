@@ -12,7 +12,8 @@ Build it with `stet release -o out/visitor-spending`, and try the made-up data i
 
     out/visitor-spending example/quarters.csv example/months.csv --previous example/previous.csv
 
-The two inputs are CSV with these columns, in any order. Each number is whole and not negative.
+The two inputs are CSV with these columns, in any order. Each number is whole, not negative, and at
+most 9,223,372,036,854,775,807.
 
     quarter,spending          month,air_arrivals,cruise_calls,hotel_nights
     2026-Q1,70127815          2026-01,21000,19,96000
