@@ -4,15 +4,11 @@
 - **Should `--save` replace a file that it may write but can't read?** `--previous` wouldn't accept
   it, which makes it one of the files that are simply replaced. But it may be a release with final
   months, so we keep rule 9, and refuse.
-- **What should `--tolerance` do if leaving a month as published would break its quarter's total?**
-  Say that a quarter's months would move by +6,327, -3,942 and -2,385, and N is 5,000. Leaving the
-  last two would put the quarter 6,327 over its survey. We keep rule 1, so all three are revised,
-  though two are within N. The other way is to have the first month take up the difference where
-  that's within N too, but it would then be neither published nor the method's figure (rule 4).
 
 ## Rules that must always hold
 1. The three months of each surveyed quarter, final or not, add up exactly to its current total, in
-   whole currency units.
+   whole currency units. That outranks `--tolerance`: a month within it is revised if leaving it
+   would break the total, and no other month takes up the difference.
 2. Every month after the last survey is marked provisional, and is never final. No other month is
    provisional.
 3. No month's spending is negative. If the regression gives a negative month that isn't carried

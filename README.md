@@ -74,8 +74,9 @@ and saved as they were published. The report then ends:
 
 - **A surveyed quarter still adds up to its total, so a month within the tolerance may be revised
   after all.** Its months are only left if their changes cancel out. Usually that means that the
-  total is the same, and all three are within the tolerance. A correction to a final quarter is
-  always made in full. Provisional months have no total, so each is left or revised by itself.
+  total is the same, and all three are within the tolerance. No other month takes up a difference,
+  and a correction to a final quarter is always made in full. Provisional months have no total, so
+  each is left or revised by itself.
 - A month that's left has the status and method that it would have had anyway. If its status
   changed, it's listed with a change of 0. The fit and the choice of method aren't affected.
 - The tolerance doesn't apply to the quarter that `--reopen` names, or to any later month.
@@ -92,6 +93,10 @@ and saved as they were published. The report then ends:
   - So is any file that `--previous` would refuse, even a release with one damaged row. A file that
     can't be read is left alone, with exit 3.
   - It can't guard against the shell's `>`, or another program that writes at the same moment.
+  - It doesn't know an input that comes through a pipe, so `cat a.csv | … --previous /dev/stdin
+    --save a.csv` replaces a.csv if its final months are kept. Run as root, it replaces a read-only
+    file too.
+  - A save that's interrupted leaves the release whole, but may leave a hidden file beside it.
 - Some damaged files are well formed, and are accepted with no warning:
   - A file that was cut short inside its last number, so that 42952884 is read as 42952.
   - A number split into a column with a heading that we don't use. `2026-Q3,42,952` under
@@ -103,10 +108,22 @@ and saved as they were published. The report then ends:
   - Ditto marks (`"`) in a column of notes. CSV reads all that's between two of them as one note, so
     the last rows of a file can go unread.
 - A mistyped total for a final quarter counts as a correction. Correcting it back may not restore
-  the months, since each correction is shared by the one before. So check every "Corrected" line,
-  and if it's wrong, mend the total and run again from the same `--previous`, under a new name.
+  the months, since each correction is shared by the one before: after a total of 0, they're thirds.
+  No correction is too large to go through. So check every "Corrected" line, and if it's wrong, mend
+  the total and run again from the same `--previous`, under a new name.
+- A damaged final figure in the previous release counts as a correction too, and all three months of
+  its quarter move. If a "Corrected" line's old total was never a survey's, restore that release.
+- `--final` freezes the published figures, even if an indicator behind them has since been mended,
+  and nothing shows the difference. To settle the mended figures, `--reopen` that quarter as well.
+- `--reopen` takes any quarter, and the report doesn't name it. 2015-Q2, as a slip for 2025-Q2, frees
+  every final month, and 2052-Q2 frees none. Check the "Final through" line, and that it's there.
 - With fewer than five surveyed quarters, the figures are proportional. One negative month, even a
   provisional one, makes all the months proportional that aren't carried over.
+- A closure only stops switching the method once it's carried over. If it's made final at this run's
+  figures, the next run can turn the other months Chow-Lin, and revise them with no new data.
+- Proportional allocation trusts even a handful of hotel nights. If a quarter has just one, its
+  month gets the whole total. And if any surveyed quarter had nights, a provisional month with none
+  is 0, whatever its arrivals.
 - Proportional provisional months are valued at the latest quarter's spending per hotel night. A
   quarter is skipped if it had fewer nights than one of those months, as in a closure or a very
   quiet low season. If every quarter is that quiet, the busiest is used, without saying so.
@@ -214,9 +231,9 @@ Proved of what's accepted:
 Only tested:
 - That the regression is Chow-Lin's, and always finishes. It's compared with the textbook's matrix
   formulas on generated data, both in floating point and to 90 digits. The choice of rho and of
-  indicators is tested too.
-- Reading the command line and the files, refusing malformed ones, the exit codes, which month a
-  refusal names, and that the command refuses nothing else.
+  indicators is tested too, including indicators that are derived or just on the limit.
+- Reading the command line and the files, refusing malformed ones and repeated options, the exit
+  codes, the reason and the month that a refusal gives, and that the command refuses nothing else.
 - Which month gets a unit that's left over, and proportional provisional months if no surveyed
   quarter had hotel nights.
 - The counts of carried months, and the old total in a "Corrected" line. Generated series of
