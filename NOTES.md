@@ -71,8 +71,8 @@
   combination of those kept before it, in the order air arrivals, cruise calls, hotel nights.
 - For those two rules, "exact" and "a linear combination" mean to one part in ten million.
 - It's also left out, in the same words, if an ordinary least squares fit of its quarterly sums to a
-  constant and those kept before it leaves squared residuals of at most 1/10,000 of the sums' squared
-  distances from their mean. That's worked out exactly. Proportional allocation still uses it.
+  constant and those kept before it leaves squared residuals of at most 1/10,000 of the sums'
+  squared distances from their mean. That's worked out exactly, and only affects the regression.
 - With fewer than five quarters there's no regression. The figures are proportional, and the report
   says so.
 - A fit to fewer than 12 quarters is printed with a caution.

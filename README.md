@@ -52,7 +52,7 @@ the revisions, publish, and keep the saved file. Next quarter, run with `--previ
 - **A second try needs a new name if it would undo a final month of the first,** even if that was
   only a draft. That's so if you now give an earlier `--final` or none, reopen a final quarter, or
   mend anything that moves a final month, such as a total. The run is refused with exit 2, and names
-  the month. If every final month stays as it was, the same name will do.
+  the month. If every final month stays as it was, the same name will do, unless it's an input.
 - A final quarter is carried over if the previous release has all three of its months as surveyed or
   final. Otherwise, as when its survey is new, it becomes final at this run's figures.
 - If a carried quarter's total has changed, the new total is shared in proportion to its published
@@ -216,9 +216,9 @@ Proved of what's printed and saved:
   input. The check can't see an input that comes through a pipe, or a file that's swapped in just
   afterward.
 - Before `--save` writes to an ordinary file, it reads it. If that's a release, the new one has each
-  of its final months as final, at the same figure. This is checked on every save, and the check is
-  proved to find the first month that would be lost or changed, if and only if there is one. Telling
-  that a file is ordinary, and that it's a release, is only tested.
+  of its final months as final, at the same figure. This is checked on every save, and the check
+  finds the first month that would be lost or changed, and none if there isn't one. Telling that a
+  file is ordinary, and that it's a release, is only tested.
 
 Proved of what's accepted:
 - Rows may come in any order, so long as none is missing or repeated. A previous release's final
