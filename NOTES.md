@@ -1,10 +1,5 @@
 # Notes
 
-## Open questions about the spec
-- **Should `--save` replace a file that it may write but can't read?** `--previous` wouldn't accept
-  it, which makes it one of the files that are simply replaced. But it may be a release with final
-  months, so we keep rule 9, and refuse.
-
 ## Rules that must always hold
 1. The three months of each surveyed quarter, final or not, add up exactly to its current total, in
    whole currency units. That outranks `--tolerance`: a month within it is revised if leaving it
@@ -109,7 +104,7 @@
 - If `--save` names an ordinary file that `--previous` would accept, each of its final months has to
   be final at the same figure in the new release, even with `--reopen` or a correction (exit 2,
   naming the file and the first month that isn't). An ordinary file that can't be read isn't replaced
-  (exit 3). Any other file is, unless it's an input of that run.
+  (exit 3), since it may be such a release. Any other file is, unless it's an input of that run.
 - Runs that save to one file at once take turns, and each is judged by what the last one saved.
 - Doubtful but well-formed input is accepted with no warning: a last line with no line ending, a
   number split into a named column that isn't used, a last month whose year is mistyped as one
