@@ -6,10 +6,11 @@ import server/scenarios {
   write_file,
 }
 import ./chow_lin
-import ./plain_finality { Run, SavedRow }
+import ./plain_finality { Run }
 import ./plain_tolerance
-import ./printed { Row }
+import ./printed
 import ./proportional
+import ./release_file { Row }
 import ./samples { island }
 
 const one_quarter = "quarter,spending\n2026-Q1,6000\n"
@@ -608,7 +609,11 @@ fn write_inputs(history: History, seed: u64) {
   write_file("m", months_header + months.join(""))
 }
 
-// What a run printed, and the rows that it printed and saved.
+fn saved_rows(name: Str) -> List<Row> {
+  release_file.parse(read_file(name) else panic("it was saved"))
+}
+
+// What a run printed, and the rows that it saved.
 data Outcome { report: Text, rows: List<Row> }
 
 fn publish(vintage: Vintage, seed: u64, name: Str, options: Str) -> Outcome {
@@ -618,7 +623,9 @@ fn publish(vintage: Vintage, seed: u64, name: Str, options: Str) -> Outcome {
   outcome = run_command("q m --save {name}{options}{rho_option}")
   expect outcome.exit_code == 0 and outcome.stderr == ""
   report = outcome.stdout
-  rows = printed.checked_rows(report, history.surveys, history.months)
+  rows = saved_rows(name)
+  printed.check_tables(report, history, rows)
+  expect rows.all(row => row.status is "surveyed" | "provisional")
   expect rows.map(row => row.spending)
     == Release(history, vintage.rho).figures.map(figure => figure.spending)
 
@@ -638,7 +645,7 @@ fn publish(vintage: Vintage, seed: u64, name: Str, options: Str) -> Outcome {
     }
   }
 
-  expect printed.saved_rows(read_file(name) else "", method) == rows
+  expect rows.all(row => row.method == method)
   Outcome { report, rows }
 }
 
@@ -1043,8 +1050,8 @@ test "a quarter with a month that's missing or provisional isn't carried over" w
 data Step { vintage: Vintage, is_restated: Bool, final: Quarters?, reopen: Quarters? }
 
 // The months that aren't carried over are those of the method that the report names.
-fn check_own_months(run: Run, history: History, rho: Rho?, report: Str, saved: [SavedRow]) {
-  own = List.filled_by(saved.size, at => at).filter(at => not run.is_carried(saved[at].month))
+fn check_own_months(run: Run, history: History, rho: Rho?, report: Str, saved: [Row]) {
+  own = List.filled_by(saved.size, at => at).filter(at => not run.is_carried(saved[at]))
   if history.surveys.size >= 5 {
     estimates = chow_lin.fit(history, rho).estimates
     if own.first_where(at => estimates[at].round() < 0.0) is some(at) {
@@ -1070,7 +1077,7 @@ fn check_own_months(run: Run, history: History, rho: Rho?, report: Str, saved: [
 test "any series of releases keeps the rules for final months" (seed: u64, steps: [Step; 4])
     with scenarios {
   with_tool(() => {
-    var previous = List<SavedRow>(), previous_option = ""
+    var previous = List<Row>(), previous_option = ""
     for at, step in steps {
       history = step.vintage.history(if step.is_restated { seed ^ 1 } else { seed })
       write_inputs(history, seed)
@@ -1096,19 +1103,11 @@ test "any series of releases keeps the rules for final months" (seed: u64, steps
       }
 
       expect outcome.exit_code == 0 and outcome.stderr == ""
-      saved = plain_finality.rows_of(read_file("r{at}") else panic("it was saved"))
-      shown = printed.checked_rows(outcome.stdout, history.surveys, history.months)
-      expect saved.map(row => (row.month, row.spending))
-        == shown.map(row => (row.month, row.spending))
+      saved = saved_rows("r{at}")
+      printed.check_tables(outcome.stdout, history, saved)
       run.check(outcome.stdout, saved)
       check_own_months(run, history, step.vintage.rho, outcome.stdout, saved)
-      if not previous.is_empty() {
-        printed.check_revisions(
-          outcome.stdout,
-          previous.map(row => row.row()),
-          saved.map(row => row.row()),
-        )
-      }
+      if not previous.is_empty() { printed.check_revisions(outcome.stdout, previous, saved) }
 
       previous = saved
       previous_option = " --previous r{at}"
@@ -1448,11 +1447,11 @@ test "the tolerance leaves Chow-Lin's months too, and doesn't affect the fit" wi
 // model says. Returns the rows that were saved with it.
 fn check_tolerance(
   history: History,
-  previous: [SavedRow],
+  previous: [Row],
   options: Str,
   reopen: Text?,
   tolerance: Int,
-) -> List<SavedRow>? {
+) -> List<Row>? {
   lines = previous.map(row => "{row.month},{row.spending},{row.status},{row.method}\n")
   write_file("p", "month,spending,status,method\n" + lines.join(""))
   command = "q m --previous p{options}" + (reopen.map(name => " --reopen {name}") else "")
@@ -1468,8 +1467,8 @@ fn check_tolerance(
   }
 
   expect outcome.exit_code == 0 and outcome.stderr == ""
-  fresh = plain_finality.rows_of(read_file("fresh") else panic("it was saved"))
-  saved = plain_finality.rows_of(read_file("out") else panic("it was saved"))
+  fresh = saved_rows("fresh")
+  saved = saved_rows("out")
   expect saved == plain_tolerance.expected_rows(fresh, previous, reopen, tolerance)
 
   var left = 0
@@ -1482,9 +1481,8 @@ fn check_tolerance(
     "Months left as published, within the tolerance of {tolerance.with_commas()}: {left}.\n"
   report = outcome.stdout.strip_suffix(last_line) else panic("the count is the last line")
   expect report.cut_text("Monthly spending").0 == without.stdout.cut_text("Monthly spending").0
-  shown = printed.checked_rows(report, history.surveys, history.months)
-  expect saved.map(row => (row.month, row.spending)) == shown.map(row => (row.month, row.spending))
-  printed.check_revisions(report, previous.map(row => row.row()), saved.map(row => row.row()))
+  printed.check_tables(report, history, saved)
+  printed.check_revisions(report, previous, saved)
   saved
 }
 
@@ -1503,8 +1501,7 @@ test "any series of releases keeps the rules for the tolerance" (
   steps: [(Step, Few); 3],
 ) with scenarios {
   with_tool(() => {
-    _ = publish(first, seed, "first", "")
-    var previous = plain_finality.rows_of(read_file("first") else panic("it was saved"))
+    var previous = publish(first, seed, "first", "").rows
     for (step, size) in steps {
       history = step.vintage.history(if step.is_restated { seed ^ 1 } else { seed })
       write_inputs(history, seed)
@@ -1522,8 +1519,7 @@ test "so does a release that's a few units from the previous one" (
   tolerance: Few,
 ) with scenarios {
   with_tool(() => {
-    _ = publish(step.vintage, 1, "first", "")
-    var previous = plain_finality.rows_of(read_file("first") else panic("it was saved"))
+    var previous = publish(step.vintage, 1, "first", "").rows
     var rng = random.new(seed)
     for edit row in previous { row.spending = (row.spending + rng.below(7) - 3).abs() }
     reopen = step.reopen.map(nth_quarter)
@@ -1661,7 +1657,8 @@ test "in any series of saves to one file, just those that would undo a final mon
       outcome = run_command("{command} --save out")
       if saved is some(before)
           and release is some(after)
-          and plain_finality.first_undone(before, after) is some(month) {
+          and plain_finality.first_undone(release_file.parse(before), release_file.parse(after))
+            is some(month) {
         expect outcome == loses_final("out", month)
       } else {
         expect outcome == elsewhere
@@ -1776,10 +1773,11 @@ test "just twice the largest month or half the smallest is in scale, and no furt
 fn check_cautions(surveyed: [Int], provisional: [Int]) {
   totals: List<Amount> = [surveyed[..3].sum(), surveyed[3..].sum()]
   history = samples.history_of(totals, List.filled(6 + provisional.size, (1, 1, 1)))
-  var previous = "month,spending,status\n"
+  var previous = "month,spending,status\n", rows = List<Row>()
   for at, spending in surveyed + provisional {
     status = if at < 3 { "final" } else if at < 6 { "surveyed" } else { "provisional" }
     previous.add("{history.months[at].month},{spending},{status}\n")
+    rows.push(Row { month: "{history.months[at].month}", spending, status, method: "unknown" })
   }
 
   with_tool(() => {
@@ -1787,8 +1785,7 @@ fn check_cautions(surveyed: [Int], provisional: [Int]) {
     write_file("p", previous)
     outcome = run_command("q m --previous p --tolerance {Int.max_value()}")
     expect outcome.exit_code == 0 and outcome.stderr == ""
-    rows = printed.checked_rows(outcome.stdout, history.surveys, history.months)
-    expect rows.map(row => row.spending) == surveyed + provisional
+    printed.check_tables(outcome.stdout, history, rows)
   })
 }
 

@@ -1,29 +1,14 @@
 // The rules for final months, a month at a time, on the text of saved releases. It uses none of the
 // code in finality.stet.
 import ./history { Survey }
-import ./printed { Row, number }
-
-pub data SavedRow { month: Text, spending: Int, status: Text, method: Text }
-
-pub fn SavedRow.row(self) -> Row { Row { month: @month, spending: @spending, status: @status } }
-
-pub fn rows_of(saved: Str) -> List<SavedRow> {
-  saved.lines()[1..].map(line => {
-    [month, spending, status, method] = line.split(',').list() else panic("it has four cells")
-    SavedRow { month, spending: number(spending), status, method }
-  })
-}
+import ./release_file { Row }
 
 // The first final month of one saved release that isn't final, at that figure, in another.
-pub fn first_undone(before: Str, after: Str) -> Text? {
-  kept = rows_of(after).map(row => row.row())
-  rows_of(before).first_where(row => row.status == "final" and not kept.has(row.row()))?.month
+pub fn first_undone(before: [Row], after: [Row]) -> Text? {
+  before.first_where(row => row.status == "final" and not row.is_repeated_in(after))?.month
 }
 
-// Such names sort in calendar order.
-pub fn quarter_name(month: Str) -> Text { "{month[..4]}-Q{(number(month[5..]) + 2) / 3}" }
-
-pub data Run { surveys: List<Survey>, previous: List<SavedRow>, final: Text?, reopen: Text? }
+pub data Run { surveys: List<Survey>, previous: List<Row>, final: Text?, reopen: Text? }
 
 fn Run.is_surveyed(self, quarter: Str) -> Bool {
   @surveys.any(survey => "{survey.quarter}" == quarter)
@@ -35,7 +20,7 @@ fn Run.is_reopened(self, quarter: Str) -> Bool { @reopen is some(first) and quar
 pub fn Run.refusal(self) -> (u8, Text)? {
   if @final is some(last) and not @is_surveyed(last) { return (2, last) }
   for row in @previous {
-    quarter = quarter_name(row.month)
+    quarter = row.quarter()
     if row.status == "final" and not @is_reopened(quarter) and not @is_surveyed(quarter) {
       return (1, row.month)
     }
@@ -45,18 +30,18 @@ pub fn Run.refusal(self) -> (u8, Text)? {
 }
 
 fn Run.is_final(self, quarter: Str) -> Bool {
-  was_final = @previous.any(row => row.status == "final" and quarter_name(row.month) >= quarter)
+  was_final = @previous.any(row => row.status == "final" and row.quarter() >= quarter)
   @is_surveyed(quarter)
     and ((was_final and not @is_reopened(quarter)) or (@final is some(last) and quarter <= last))
 }
 
 // The quarter's published rows if it's carried over, and otherwise no rows.
-fn Run.carried(self, quarter: Str) -> List<SavedRow> {
-  rows = @previous.filter(row => quarter_name(row.month) == quarter and row.status != "provisional")
+fn Run.carried(self, quarter: Str) -> List<Row> {
+  rows = @previous.filter(row => row.quarter() == quarter and row.status != "provisional")
   if @is_final(quarter) and not @is_reopened(quarter) and rows.size == 3 { rows } else { [] }
 }
 
-pub fn Run.is_carried(self, month: Str) -> Bool { not @carried(quarter_name(month)).is_empty() }
+pub fn Run.is_carried(self, row: Row) -> Bool { not @carried(row.quarter()).is_empty() }
 
 fn largest_remainder(total: Int, published: [Int]) -> List<Int> {
   weights = if published.sum() == 0 { published.map(_ => 1) } else { copy published }
@@ -67,14 +52,14 @@ fn largest_remainder(total: Int, published: [Int]) -> List<Int> {
 }
 
 // Checks every status, the carried months, and the report's lines about them.
-pub fn Run.check(self, report: Str, saved: [SavedRow]) {
+pub fn Run.check(self, report: Str, saved: [Row]) {
   for row in saved {
-    quarter = quarter_name(row.month)
+    quarter = row.quarter()
     expect (row.status == "final") == @is_final(quarter)
     expect (row.status == "provisional") == not @is_surveyed(quarter)
   }
 
-  var corrections = "", all_carried = List<SavedRow>()
+  var corrections = "", all_carried = List<Row>()
   for at, survey in @surveys {
     carried = @carried("{survey.quarter}")
     if carried.is_empty() { continue }
@@ -86,7 +71,7 @@ pub fn Run.check(self, report: Str, saved: [SavedRow]) {
     }
 
     for place, row in carried {
-      expect saved[3 * at + place] == SavedRow { ..row, spending: amounts[place], status: "final" }
+      expect saved[3 * at + place] == Row { ..row, spending: amounts[place], status: "final" }
     }
 
     all_carried.extend(carried)
@@ -96,7 +81,7 @@ pub fn Run.check(self, report: Str, saved: [SavedRow]) {
   if saved.last_where(row => row.status == "final") is some(last) {
     proportional = all_carried.count(row => row.method == "proportional")
     counts = "Months carried over: {all_carried.size}, of which proportional: {proportional}"
-    expect section == "Final through {quarter_name(last.month)}. {counts}.{corrections}"
+    expect section == "Final through {last.quarter()}. {counts}.{corrections}"
   } else {
     expect section.starts_with("Monthly spending\n")
   }

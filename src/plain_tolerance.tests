@@ -1,21 +1,16 @@
 // The rules for the tolerance, on the text of saved releases. It uses none of the code in
 // tolerance.stet, and tries every set of a quarter's months.
-import ./plain_finality { SavedRow, quarter_name }
+import ./release_file { Row }
 
 // Larger sets come first, and then earlier ones.
 const month_sets: List<List<Int>> = [[0, 1, 2], [0, 1], [0, 2], [1, 2], [0], [1], [2]]
 
 // The rows that should be saved, given those that are saved without the option.
-pub fn expected_rows(
-  fresh: [SavedRow],
-  previous: [SavedRow],
-  reopen: Text?,
-  tolerance: Int,
-) -> List<SavedRow> {
+pub fn expected_rows(fresh: [Row], previous: [Row], reopen: Text?, tolerance: Int) -> List<Row> {
   // What leaving each month would add to it, or 0 if it can't be left.
   offsets = fresh.map(row => {
     before = previous.first_where(before => before.month == row.month) else return 0
-    if reopen is some(first) and quarter_name(row.month) >= first { return 0 }
+    if reopen is some(first) and row.quarter() >= first { return 0 }
     offset = before.spending - row.spending
     if -tolerance <= offset <= tolerance { offset } else { 0 }
   })

@@ -1,8 +1,6 @@
 // Reads the command's output back, as its user would, and checks the rules on that text alone.
-import ./history { Activity, Survey }
-
-// A row of a release. It holds text, so that it relies on none of the program's readers.
-pub data Row { month: Text, spending: Int, status: Text }
+import ./history { History }
+import ./release_file { Row }
 
 pub fn number(cell: Str) -> Int { cell.replace(",", "").to_int() else panic("it's a number") }
 
@@ -11,15 +9,6 @@ fn section(report: Str, title: Str) -> List<List<Text>> {
   found = report.split_text("\n\n").filter(part => part.starts_with("{title}\n"))
   expect found.size == 1
   found[0].lines()[1..].map(line => line.words().map(word => "{word}"))
-}
-
-pub fn saved_rows(saved: Str, method: Str) -> List<Row> {
-  expect saved.starts_with("month,spending,status,method\n") and saved.ends_with("\n")
-  saved.lines()[1..].map(line => {
-    cells = line.split(',').list()
-    expect cells.size == 4 and cells[3] == method
-    Row { month: cells[0], spending: number(cells[1]), status: cells[2] }
-  })
 }
 
 // The lines that have to follow the provisional table.
@@ -34,34 +23,29 @@ fn cautions(rows: [Row]) -> List<Text> {
   wild.map(row => "Caution: {row.month} is out of scale with the surveyed months ({range}).")
 }
 
-// Returns the rows of both tables, after checking their totals, months, marks and cautions.
-pub fn checked_rows(report: Str, surveys: [Survey], months: [Activity]) -> List<Row> {
+// Checks that the two tables show just these rows, with the right totals, marks and cautions.
+pub fn check_tables(report: Str, history: History, rows: [Row]) {
   surveyed = section(report, "Monthly spending")[1..]
-  expect surveyed.size == 3 * surveys.size
-  for at, survey in surveys {
+  expect surveyed.size == 3 * history.surveys.size
+  for at, survey in history.surveys {
     quarter = surveyed[3 * at..3 * at + 3]
     expect quarter.map(words => words.size) == [2, 2, 4]
     expect quarter.sum(words => number(words[1])) == survey.spending
     expect quarter[2][2] == "{survey.quarter}" and number(quarter[2][3]) == survey.spending
   }
 
-  var rows = surveyed.map(words => {
-    Row { month: words[0], spending: number(words[1]), status: "surveyed" }
-  })
-
   // The first line is the header, or else says that there are none.
-  provisional = section(report, "Provisional figures")[1..]
-  later = months.size - surveyed.size
-  for words in provisional[..later] {
-    month_number = number(words[0][5..])
-    expect words[2..] == ["{words[0][..4]}-Q{(month_number - 1) / 3 + 1}", "provisional"]
-    rows.push(Row { month: words[0], spending: number(words[1]), status: "provisional" })
-  }
+  below_header = section(report, "Provisional figures")[1..]
+  provisional = below_header[..history.months.size - surveyed.size]
+  expect below_header[provisional.size..].map(words => words.join(" ")) == cautions(rows)
 
-  expect rows.map(row => row.month) == months.map(activity => "{activity.month}")
-  expect rows.all(row => row.spending >= 0)
-  expect provisional[later..].map(words => words.join(" ")) == cautions(rows)
-  rows
+  expect rows.map(row => row.month) == history.months.map(activity => "{activity.month}")
+  for at, words in surveyed + provisional {
+    row = rows[at]
+    expect words[0] == row.month and number(words[1]) == row.spending and row.spending >= 0
+    expect (row.status == "provisional") == (at >= surveyed.size)
+    if at >= surveyed.size { expect words[2..] == [row.quarter(), "provisional"] }
+  }
 }
 
 fn check_revision(words: [Text], before: Row, after: Row) {
@@ -84,7 +68,7 @@ fn check_revision(words: [Text], before: Row, after: Row) {
 // Both releases are in calendar order.
 pub fn check_revisions(report: Str, previous: [Row], current: [Row]) {
   lines = section(report, "Revisions since the previous release")
-  revised = previous.filter(row => not current.has(row))
+  revised = previous.filter(row => not row.is_repeated_in(current))
   unchanged = previous.size - revised.size
   added = current.count(row => previous.all(before => before.month != row.month))
   expect lines[lines.size - 1].join(" ")
