@@ -681,8 +681,7 @@ test "every difference from the previous release is printed" (vintage: Vintage, 
       }
     }
 
-    lines = previous.reversed().map(row => "{row.month},{row.spending},{row.status}\n")
-    write_file("edited", "month,spending,status\n" + lines.join(""))
+    write_file("edited", release_file.text_without_methods(previous.reversed()))
     current = publish(vintage, 1, "second", " --previous edited")
     printed.check_revisions(current.report, previous, current.rows)
   })
@@ -1121,14 +1120,7 @@ fn write_tolerance_inputs(months: Size, surveyed: [Int], provisional: [Int]) {
   write_file("q", "quarter,spending\n2025-Q1,600000\n2025-Q2,900000\n")
   nights = [1000, 2000, 3000, 1600, 2000, 2400, 1200, 800, 1400, 1000]
   write_file("m", months_with_nights(nights[..months]))
-
-  var previous = "month,spending,status,method\n"
-  for at, spending in surveyed + provisional {
-    status = if at < surveyed.size { "surveyed" } else { "provisional" }
-    previous.add("{calendar.month_at(2025 * 12 + at)},{spending},{status},proportional\n")
-  }
-
-  write_file("p", previous)
+  write_file("p", release_file.text(release_file.rows_from(2025, [], surveyed, provisional)))
 }
 
 test "months within the tolerance are printed and saved as they were published" with scenarios {
@@ -1452,8 +1444,7 @@ fn check_tolerance(
   reopen: Text?,
   tolerance: Int,
 ) -> List<Row>? {
-  lines = previous.map(row => "{row.month},{row.spending},{row.status},{row.method}\n")
-  write_file("p", "month,spending,status,method\n" + lines.join(""))
+  write_file("p", release_file.text(previous))
   command = "q m --previous p{options}" + (reopen.map(name => " --reopen {name}") else "")
 
   // An earlier release under these names may have final months, which can't be saved over.
@@ -1773,16 +1764,10 @@ test "just twice the largest month or half the smallest is in scale, and no furt
 fn check_cautions(surveyed: [Int], provisional: [Int]) {
   totals: List<Amount> = [surveyed[..3].sum(), surveyed[3..].sum()]
   history = samples.history_of(totals, List.filled(6 + provisional.size, (1, 1, 1)))
-  var previous = "month,spending,status\n", rows = List<Row>()
-  for at, spending in surveyed + provisional {
-    status = if at < 3 { "final" } else if at < 6 { "surveyed" } else { "provisional" }
-    previous.add("{history.months[at].month},{spending},{status}\n")
-    rows.push(Row { month: "{history.months[at].month}", spending, status, method: "unknown" })
-  }
-
+  rows = release_file.rows_from(2020, surveyed[..3], surveyed[3..], provisional)
   with_tool(() => {
     write_inputs(history, 1)
-    write_file("p", previous)
+    write_file("p", release_file.text_without_methods(rows))
     outcome = run_command("q m --previous p --tolerance {Int.max_value()}")
     expect outcome.exit_code == 0 and outcome.stderr == ""
     printed.check_tables(outcome.stdout, history, rows)

@@ -22,3 +22,29 @@ pub fn parse(saved: Str) -> List<Row> {
     Row { month, spending: number(spending), status, method }
   })
 }
+
+pub fn text(rows: [Row]) -> Text {
+  header + rows.map(row => "{row.month},{row.spending},{row.status},{row.method}\n").join("")
+}
+
+// Just the three columns that --previous needs.
+pub fn text_without_methods(rows: [Row]) -> Text {
+  "month,spending,status\n" + rows.map(row => "{row.month},{row.spending},{row.status}\n").join("")
+}
+
+// Consecutive months from January of this year, with these amounts.
+pub fn rows_from(year: Int, final: [Int], surveyed: [Int], provisional: [Int]) -> List<Row> {
+  var rows = List<Row>()
+  for (status, amounts) in [
+    ("final", final),
+    ("surveyed", surveyed),
+    ("provisional", provisional),
+  ] {
+    for spending in amounts {
+      month = "{year + rows.size / 12}-{(rows.size % 12 + 1).zero_pad(2)}"
+      rows.push(Row { month, spending, status, method: "proportional" })
+    }
+  }
+
+  rows
+}
