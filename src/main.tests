@@ -595,6 +595,8 @@ fn Vintage.history(self, seed: u64) -> History {
   History(surveys, whole.months[..3 * (@skipped + @quarters) + @later])
 }
 
+fn Vintage.rho_option(self) -> Text { @rho.map(rho => " --rho {rho}") else "" }
+
 // The files' rows are shuffled.
 fn write_inputs(history: History, seed: u64) {
   var rng = random.new(seed)
@@ -619,8 +621,7 @@ data Outcome { report: Text, rows: List<Row> }
 fn publish(vintage: Vintage, seed: u64, name: Str, options: Str) -> Outcome {
   history = vintage.history(seed)
   write_inputs(history, seed)
-  rho_option = vintage.rho.map(rho => " --rho {rho}") else ""
-  outcome = run_command("q m --save {name}{options}{rho_option}")
+  outcome = run_command("q m --save {name}{options}{vintage.rho_option()}")
   expect outcome.exit_code == 0 and outcome.stderr == ""
   report = outcome.stdout
   rows = saved_rows(name)
@@ -1048,6 +1049,27 @@ test "a quarter with a month that's missing or provisional isn't carried over" w
 // One release in a series. The options count quarters from the island's first.
 data Step { vintage: Vintage, is_restated: Bool, final: Quarters?, reopen: Quarters? }
 
+// A step's command line, without --save, and the history and the quarters that it names.
+data Command { line: Text, history: History, final: Text?, reopen: Text? }
+
+fn nth_quarter(count: Quarters) -> Text {
+  "{calendar.quarter_of(calendar.month_at(samples.january_2020 + 3 * (count - 1)))}"
+}
+
+// Writes the step's inputs. `previous` names the previous release, without which nothing is
+// reopened.
+fn Step.prepare(self, seed: u64, previous: Str?) -> Command {
+  history = @vintage.history(if @is_restated { seed ^ 1 } else { seed })
+  write_inputs(history, seed)
+  final = @final.map(nth_quarter)
+  reopen = if previous is none { none } else { @reopen.map(nth_quarter) }
+  var line = "q m{@vintage.rho_option()}"
+  if previous is some(name) { line.add(" --previous {name}") }
+  if final is some(quarter) { line.add(" --final {quarter}") }
+  if reopen is some(quarter) { line.add(" --reopen {quarter}") }
+  Command { line, history, final, reopen }
+}
+
 // The months that aren't carried over are those of the method that the report names.
 fn check_own_months(run: Run, history: History, rho: Rho?, report: Str, saved: [Row]) {
   own = List.filled_by(saved.size, at => at).filter(at => not run.is_carried(saved[at]))
@@ -1076,24 +1098,10 @@ fn check_own_months(run: Run, history: History, rho: Rho?, report: Str, saved: [
 test "any series of releases keeps the rules for final months" (seed: u64, steps: [Step; 4])
     with scenarios {
   with_tool(() => {
-    var previous = List<Row>(), previous_option = ""
+    var previous = List<Row>(), previous_name: Text? = none
     for at, step in steps {
-      history = step.vintage.history(if step.is_restated { seed ^ 1 } else { seed })
-      write_inputs(history, seed)
-      names = island(seed, 13, 0).surveys.map(survey => "{survey.quarter}")
-      final = step.final.map(count => copy names[count - 1])
-      reopen = if previous.is_empty() {
-        none
-      } else {
-        step.reopen.map(count => copy names[count - 1])
-      }
-
-      options = previous_option
-        + (final.map(name => " --final {name}") else "")
-        + (reopen.map(name => " --reopen {name}") else "")
-        + (step.vintage.rho.map(rho => " --rho {rho}") else "")
-      outcome = run_command("q m --save r{at}{options}")
-
+      Command { line, history, final, reopen } = step.prepare(seed, previous_name)
+      outcome = run_command("{line} --save r{at}")
       run = Run { surveys: history.surveys, previous, final, reopen }
       if run.refusal() is some((exit_code, named)) {
         expect outcome.exit_code == exit_code and outcome.stderr.contains(named)
@@ -1109,7 +1117,7 @@ test "any series of releases keeps the rules for final months" (seed: u64, steps
       if not previous.is_empty() { printed.check_revisions(outcome.stdout, previous, saved) }
 
       previous = saved
-      previous_option = " --previous r{at}"
+      previous_name = "r{at}"
     }
   })
 }
@@ -1435,23 +1443,17 @@ test "the tolerance leaves Chow-Lin's months too, and doesn't affect the fit" wi
   })
 }
 
-// Runs the command with and without the tolerance, and checks that they differ just as the plain
-// model says. Returns the rows that were saved with it.
-fn check_tolerance(
-  history: History,
-  previous: [Row],
-  options: Str,
-  reopen: Text?,
-  tolerance: Int,
-) -> List<Row>? {
+// Runs the step with and without the tolerance, and checks that they differ just as the plain model
+// says. Returns the rows that were saved with it.
+fn check_tolerance(step: Step, seed: u64, previous: [Row], tolerance: Int) -> List<Row>? {
   write_file("p", release_file.text(previous))
-  command = "q m --previous p{options}" + (reopen.map(name => " --reopen {name}") else "")
+  Command { line, history, reopen, .. } = step.prepare(seed, "p")
 
   // An earlier release under these names may have final months, which can't be saved over.
   io.remove("fresh")
   io.remove("out")
-  without = run_command("{command} --save fresh")
-  outcome = run_command("{command} --save out --tolerance {tolerance}")
+  without = run_command("{line} --save fresh")
+  outcome = run_command("{line} --save out --tolerance {tolerance}")
   if without.exit_code != 0 {
     expect outcome == without
     return none
@@ -1477,15 +1479,6 @@ fn check_tolerance(
   saved
 }
 
-fn nth_quarter(count: Quarters) -> Text {
-  "{calendar.quarter_of(calendar.month_at(samples.january_2020 + 3 * (count - 1)))}"
-}
-
-fn Step.options(self) -> Text {
-  (@final.map(count => " --final {nth_quarter(count)}") else "")
-    + (@vintage.rho.map(rho => " --rho {rho}") else "")
-}
-
 test "any series of releases keeps the rules for the tolerance" (
   seed: u64,
   first: Vintage,
@@ -1494,11 +1487,8 @@ test "any series of releases keeps the rules for the tolerance" (
   with_tool(() => {
     var previous = publish(first, seed, "first", "").rows
     for (step, size) in steps {
-      history = step.vintage.history(if step.is_restated { seed ^ 1 } else { seed })
-      write_inputs(history, seed)
       tolerance = [0, 5000, 50_000, 500_000, Int.max_value()][size]
-      reopen = step.reopen.map(nth_quarter)
-      previous = check_tolerance(history, previous, step.options(), reopen, tolerance) else continue
+      previous = check_tolerance(step, seed, previous, tolerance) else continue
     }
   })
 }
@@ -1513,8 +1503,7 @@ test "so does a release that's a few units from the previous one" (
     var previous = publish(step.vintage, 1, "first", "").rows
     var rng = random.new(seed)
     for edit row in previous { row.spending = (row.spending + rng.below(7) - 3).abs() }
-    reopen = step.reopen.map(nth_quarter)
-    _ = check_tolerance(step.vintage.history(1), previous, step.options(), reopen, tolerance)
+    _ = check_tolerance(Step { ..step, is_restated: false }, 1, previous, tolerance)
   })
 }
 
@@ -1636,13 +1625,8 @@ test "in any series of saves to one file, just those that would undo a final mon
   with_tool(() => {
     var saved: Text? = none
     for at, (step, back) in steps {
-      write_inputs(step.vintage.history(if step.is_restated { seed ^ 1 } else { seed }), seed)
-      var command = "q m{step.options()}"
-      if read_file("r{at - back}") is not none {
-        command.add(" --previous r{at - back}")
-        if step.reopen is some(count) { command.add(" --reopen {nth_quarter(count)}") }
-      }
-
+      earlier = "r{at - back}"
+      command = step.prepare(seed, if read_file(earlier) is none { none } else { earlier }).line
       elsewhere = run_command("{command} --save r{at}")
       release = read_file("r{at}")
       outcome = run_command("{command} --save out")
