@@ -615,6 +615,43 @@ fn saved_rows(name: Str) -> List<Row> {
   release_file.parse(read_file(name) else panic("it was saved"))
 }
 
+// Checks that the report names the right method, and that the months that aren't carried over are
+// that method's.
+fn check_method(
+  report: Str,
+  history: History,
+  rho: Rho?,
+  saved: [Row],
+  is_carried: fn(Row) -> Bool,
+) {
+  own = List.filled_by(saved.size, at => at).filter(at => not is_carried(saved[at]))
+  var reason: Text = "it needs at least 5 surveyed quarters"
+  if history.surveys.size >= 5 {
+    estimates = chow_lin.fit(history, rho).estimates
+    negative = own.first_where(at => estimates[at].round() < 0.0) else {
+      expect report.starts_with("Method: Chow-Lin\n") and not report.contains("Switched")
+      expect report.contains("Caution: with under") == (history.surveys.size < 12)
+      for at in own {
+        expect saved[at].method == "chow-lin"
+        expect (F64(saved[at].spending) - estimates[at]).abs() <= 1.0001
+      }
+
+      return
+    }
+
+    amount = estimates[negative].round().to_fixed(0).with_commas()
+    reason = "the regression gave a negative month ({amount} in {saved[negative].month})"
+  }
+
+  expect report.starts_with(
+    "Method: proportional allocation\nSwitched from Chow-Lin, because {reason}.\n"
+  )
+  figures = proportional.figures(history)
+  for at in own {
+    expect saved[at].method == "proportional" and saved[at].spending == figures[at].spending
+  }
+}
+
 // What a run printed, and the rows that it saved.
 data Outcome { report: Text, rows: List<Row> }
 
@@ -630,23 +667,7 @@ fn publish(vintage: Vintage, seed: u64, name: Str, options: Str) -> Outcome {
   expect rows.map(row => row.spending)
     == Release(history, vintage.rho).figures.map(figure => figure.spending)
 
-  switched = "Method: proportional allocation\nSwitched from Chow-Lin, because"
-  var method = "proportional"
-  if vintage.quarters < 5 {
-    expect report.starts_with("{switched} it needs at least 5 surveyed quarters.\n")
-  } else {
-    estimates = chow_lin.fit(history, vintage.rho).estimates.map(estimate => estimate.round())
-    if estimates.find_where(estimate => estimate < 0.0) is some(at) {
-      negative = "{estimates[at].to_fixed(0).with_commas()} in {rows[at].month}"
-      expect report.starts_with("{switched} the regression gave a negative month ({negative}).\n")
-    } else {
-      method = "chow-lin"
-      expect report.starts_with("Method: Chow-Lin\n") and not report.contains("Switched")
-      expect report.contains("Caution: with under") == (vintage.quarters < 12)
-    }
-  }
-
-  expect rows.all(row => row.method == method)
+  check_method(report, history, vintage.rho, rows, _ => false)
   Outcome { report, rows }
 }
 
@@ -1070,31 +1091,6 @@ fn Step.prepare(self, seed: u64, previous: Str?) -> Command {
   Command { line, history, final, reopen }
 }
 
-// The months that aren't carried over are those of the method that the report names.
-fn check_own_months(run: Run, history: History, rho: Rho?, report: Str, saved: [Row]) {
-  own = List.filled_by(saved.size, at => at).filter(at => not run.is_carried(saved[at]))
-  if history.surveys.size >= 5 {
-    estimates = chow_lin.fit(history, rho).estimates
-    if own.first_where(at => estimates[at].round() < 0.0) is some(at) {
-      expect report.lines()[1].ends_with(" in {saved[at].month}).")
-    } else {
-      expect report.starts_with("Method: Chow-Lin\n")
-      for at in own {
-        expect saved[at].method == "chow-lin"
-        expect (F64(saved[at].spending) - estimates[at]).abs() <= 1.0001
-      }
-
-      return
-    }
-  }
-
-  expect report.starts_with("Method: proportional allocation\n")
-  figures = proportional.figures(history)
-  for at in own {
-    expect saved[at].method == "proportional" and saved[at].spending == figures[at].spending
-  }
-}
-
 test "any series of releases keeps the rules for final months" (seed: u64, steps: [Step; 4])
     with scenarios {
   with_tool(() => {
@@ -1113,7 +1109,7 @@ test "any series of releases keeps the rules for final months" (seed: u64, steps
       saved = saved_rows("r{at}")
       printed.check_tables(outcome.stdout, history, saved)
       run.check(outcome.stdout, saved)
-      check_own_months(run, history, step.vintage.rho, outcome.stdout, saved)
+      check_method(outcome.stdout, history, step.vintage.rho, saved, row => run.is_carried(row))
       if not previous.is_empty() { printed.check_revisions(outcome.stdout, previous, saved) }
 
       previous = saved
