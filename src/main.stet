@@ -326,7 +326,7 @@ fn report_error(exit_code: u8, message: Str) -> u8 {
   io.report(exit_code, "visitor-spending: {system.unquoted_line(message)}")
 }
 
-fn main() -> u8 {
+pub fn main() -> u8 {
   options = cli.read<Options>("visitor-spending", reject_repeats: true) catch e {
     return cli.report(e)
   }

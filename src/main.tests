@@ -5,27 +5,17 @@ import server/scenarios {
   CommandResult, check_all_or_nothing, check_concurrent, read_file, run_command, start_command,
   write_file,
 }
-import ./chow_lin
+import ./command {
+  example_months, example_previous, example_quarters, final_release, four_months, months_header,
+  months_with_nights, one_quarter, refused, saved_release, saved_rows, too_few_notice, two_quarters,
+  with_example, with_final_release, with_tool,
+}
+import ./generated { Command, Few, Step, Vintage, check_method, publish, write_inputs }
 import ./plain_finality { Run }
 import ./plain_tolerance
 import ./printed
-import ./proportional
 import ./release_file { Row }
-import ./samples { island }
-
-const one_quarter = "quarter,spending\n2026-Q1,6000\n"
-const months_header = "month,air_arrivals,cruise_calls,hotel_nights\n"
-
-const four_months =
-  months_header + "2026-01,5,1,10\n2026-02,6,0,20\n2026-03,7,2,30\n2026-04,8,1,40\n"
-
-fn with_tool(scene: fn()) {
-  scenarios.run(main, autostart: false, files: [("q", one_quarter), ("m", four_months)], scene)
-}
-
-fn refused(exit_code: u8, message: Str) -> CommandResult {
-  CommandResult { exit_code, stderr: "visitor-spending: {message}\n" }
-}
+import ./samples
 
 test "it prints the monthly series and the provisional figures" with scenarios {
   expected = """
@@ -243,14 +233,6 @@ test "a reader that goes away ends the tool with 141" with scenarios {
   })
 }
 
-const example_quarters: [u8] = embed "../example/quarters.csv"
-const example_months: [u8] = embed "../example/months.csv"
-
-fn with_example(scene: fn()) {
-  files = [("q", example_quarters), ("m", example_months)]
-  scenarios.run(main, autostart: false, files: files, scene)
-}
-
 // The expected numbers come from a separate program, which used whole matrices and 50 digits.
 test "the example is fitted by Chow-Lin" with scenarios {
   method = """
@@ -449,15 +431,6 @@ test "rho can be fixed, within its range" with scenarios {
   })
 }
 
-const saved_release = """
-  month,spending,status,method
-  2026-01,1000,surveyed,proportional
-  2026-02,2000,surveyed,proportional
-  2026-03,3000,surveyed,proportional
-  2026-04,4000,provisional,proportional
-
-  """
-
 test "a saved release has each month's status and method" with scenarios {
   with_tool(() => {
     expect run_command("q m --save out") == run_command("q m")
@@ -543,10 +516,10 @@ test "the previous release is never overwritten" with scenarios {
 
 test "if the previous release is missing or damaged, nothing is saved" with scenarios {
   with_tool(() => {
-    command = "q m --previous previous --save out"
-    expect run_command(command) == refused(2, "\"previous\": no such file or folder")
+    line = "q m --previous previous --save out"
+    expect run_command(line) == refused(2, "\"previous\": no such file or folder")
     write_file("previous", saved_release.replace("2026-02", "2026-01"))
-    expect run_command(command) == refused(1, "previous: there is more than one figure for 2026-01")
+    expect run_command(line) == refused(1, "previous: there is more than one figure for 2026-01")
     expect read_file("out") is none
   })
 }
@@ -580,95 +553,6 @@ test "an estimate that's too large is refused, and the saved release is kept" wi
       == refused(1, "the estimate for 2026-04 is too large to hold")
     expect read_file("out") == saved_release
   })
-}
-
-// The part of an island's history that one release is made from. `skipped` quarters are left off
-// the front, and in a slump the last quarter's spending all but stops, which upsets the regression.
-data Vintage { skipped: Few, quarters: Quarters, later: Few, is_slump: Bool, rho: Rho? }
-type Few = Int where 0 <= it <= 4
-type Quarters = Int where 1 <= it <= 13
-
-fn Vintage.history(self, seed: u64) -> History {
-  whole = island(seed, 17, 4)
-  var surveys = copy whole.surveys[@skipped..@skipped + @quarters]
-  if @is_slump { surveys[@quarters - 1].spending = 7 }
-  History(surveys, whole.months[..3 * (@skipped + @quarters) + @later])
-}
-
-fn Vintage.rho_option(self) -> Text { @rho.map(rho => " --rho {rho}") else "" }
-
-// The files' rows are shuffled.
-fn write_inputs(history: History, seed: u64) {
-  var rng = random.new(seed)
-  var surveys = history.surveys.map(survey => "{survey.quarter},{survey.spending}\n")
-  var months = history.months.map(row => {
-    "{row.month},{row.air_arrivals},{row.cruise_calls},{row.hotel_nights}\n"
-  })
-
-  rng.shuffle(edit surveys)
-  rng.shuffle(edit months)
-  write_file("q", "quarter,spending\n" + surveys.join(""))
-  write_file("m", months_header + months.join(""))
-}
-
-fn saved_rows(name: Str) -> List<Row> {
-  release_file.parse(read_file(name) else panic("it was saved"))
-}
-
-// Checks that the report names the right method, and that the months that aren't carried over are
-// that method's.
-fn check_method(
-  report: Str,
-  history: History,
-  rho: Rho?,
-  saved: [Row],
-  is_carried: fn(Row) -> Bool,
-) {
-  own = List.filled_by(saved.size, at => at).filter(at => not is_carried(saved[at]))
-  var reason: Text = "it needs at least 5 surveyed quarters"
-  if history.surveys.size >= 5 {
-    estimates = chow_lin.fit(history, rho).estimates
-    negative = own.first_where(at => estimates[at].round() < 0.0) else {
-      expect report.starts_with("Method: Chow-Lin\n") and not report.contains("Switched")
-      expect report.contains("Caution: with under") == (history.surveys.size < 12)
-      for at in own {
-        expect saved[at].method == "chow-lin"
-        expect (F64(saved[at].spending) - estimates[at]).abs() <= 1.0001
-      }
-
-      return
-    }
-
-    amount = estimates[negative].round().to_fixed(0).with_commas()
-    reason = "the regression gave a negative month ({amount} in {saved[negative].month})"
-  }
-
-  expect report.starts_with(
-    "Method: proportional allocation\nSwitched from Chow-Lin, because {reason}.\n"
-  )
-  figures = proportional.figures(history)
-  for at in own {
-    expect saved[at].method == "proportional" and saved[at].spending == figures[at].spending
-  }
-}
-
-// What a run printed, and the rows that it saved.
-data Outcome { report: Text, rows: List<Row> }
-
-fn publish(vintage: Vintage, seed: u64, name: Str, options: Str) -> Outcome {
-  history = vintage.history(seed)
-  write_inputs(history, seed)
-  outcome = run_command("q m --save {name}{options}{vintage.rho_option()}")
-  expect outcome.exit_code == 0 and outcome.stderr == ""
-  report = outcome.stdout
-  rows = saved_rows(name)
-  printed.check_tables(report, history, rows)
-  expect rows.all(row => row.status is "surveyed" | "provisional")
-  expect rows.map(row => row.spending)
-    == Release(history, vintage.rho).figures.map(figure => figure.spending)
-
-  check_method(report, history, vintage.rho, rows, _ => false)
-  Outcome { report, rows }
 }
 
 test "any two releases keep the rules, as printed and as saved" (
@@ -708,25 +592,6 @@ test "every difference from the previous release is printed" (vintage: Vintage, 
     printed.check_revisions(current.report, previous, current.rows)
   })
 }
-
-const two_quarters = "quarter,spending\n2025-Q1,6000\n2025-Q2,9000\n"
-
-// Months from 2025-01, each with two cruise calls, and one air arrival for four hotel nights.
-fn months_with_nights(nights: [Int]) -> Text {
-  rows = List.filled_by(nights.size, at => {
-    "{calendar.month_at(2025 * 12 + at)},{nights[at] / 4},2,{nights[at]}\n"
-  })
-
-  months_header + rows.join("")
-}
-
-const too_few_notice = """
-  Method: proportional allocation
-  Switched from Chow-Lin, because it needs at least 5 surveyed quarters.
-  Spending follows hotel nights, or failing those, air arrivals and then cruise calls.
-
-
-  """
 
 // Saves r1, in which 2025-Q1 is final.
 fn first_release() -> CommandResult {
@@ -1065,30 +930,6 @@ test "a quarter with a month that's missing or provisional isn't carried over" w
       .contains("Months carried over: 0,")
     expect read_file("out") == saved_release.replace("surveyed", "final")
   })
-}
-
-// One release in a series. The options count quarters from the island's first.
-data Step { vintage: Vintage, is_restated: Bool, final: Quarters?, reopen: Quarters? }
-
-// A step's command line, without --save, and the history and the quarters that it names.
-data Command { line: Text, history: History, final: Text?, reopen: Text? }
-
-fn nth_quarter(count: Quarters) -> Text {
-  "{calendar.quarter_of(calendar.month_at(samples.january_2020 + 3 * (count - 1)))}"
-}
-
-// Writes the step's inputs. `previous` names the previous release, without which nothing is
-// reopened.
-fn Step.prepare(self, seed: u64, previous: Str?) -> Command {
-  history = @vintage.history(if @is_restated { seed ^ 1 } else { seed })
-  write_inputs(history, seed)
-  final = @final.map(nth_quarter)
-  reopen = if previous is none { none } else { @reopen.map(nth_quarter) }
-  var line = "q m{@vintage.rho_option()}"
-  if previous is some(name) { line.add(" --previous {name}") }
-  if final is some(quarter) { line.add(" --final {quarter}") }
-  if reopen is some(quarter) { line.add(" --reopen {quarter}") }
-  Command { line, history, final, reopen }
 }
 
 test "any series of releases keeps the rules for final months" (seed: u64, steps: [Step; 4])
@@ -1523,8 +1364,6 @@ test "small changes don't pile up unpublished over several releases" with scenar
   })
 }
 
-const example_previous: [u8] = embed "../example/previous.csv"
-
 fn loses_final(name: Str, month: Str) -> CommandResult {
   refused(
     2,
@@ -1539,29 +1378,6 @@ test "a run that forgets --previous doesn't replace the routine's release" with 
     published = read_file("out")
     expect run_command("q m --save out") == loses_final("out", "2022-01")
     expect read_file("out") == published
-  })
-}
-
-const final_release = """
-  month,spending,status,method
-  2025-01,1000,final,proportional
-  2025-02,2100,final,proportional
-  2025-03,2900,final,proportional
-  2025-04,4400,surveyed,proportional
-  2025-05,3100,surveyed,proportional
-  2025-06,1500,surveyed,proportional
-
-  """
-
-// Both r and draft hold `final_release`. This run's own figures for 2025-Q1 are 1, 2 and 3
-// thousand.
-fn with_final_release(scene: fn()) {
-  with_tool(() => {
-    write_file("q", two_quarters)
-    write_file("m", months_with_nights([100, 200, 300, 300, 200, 100]))
-    write_file("r", final_release)
-    write_file("draft", final_release)
-    scene()
   })
 }
 
@@ -1622,10 +1438,10 @@ test "in any series of saves to one file, just those that would undo a final mon
     var saved: Text? = none
     for at, (step, back) in steps {
       earlier = "r{at - back}"
-      command = step.prepare(seed, if read_file(earlier) is none { none } else { earlier }).line
-      elsewhere = run_command("{command} --save r{at}")
+      line = step.prepare(seed, if read_file(earlier) is none { none } else { earlier }).line
+      elsewhere = run_command("{line} --save r{at}")
       release = read_file("r{at}")
-      outcome = run_command("{command} --save out")
+      outcome = run_command("{line} --save out")
       if saved is some(before)
           and release is some(after)
           and plain_finality.first_undone(release_file.parse(before), release_file.parse(after))
