@@ -3,7 +3,7 @@ import ./samples { is_close }
 const ones: List<F64> = [1.0, 1.0, 1.0, 1.0]
 const steps: List<F64> = [1.0, 2.0, 3.0, 4.0]
 
-test "it fits a line" {
+test "least squares fits a line" {
   solution = solve([ones, steps], [6.0, 5.0, 7.0, 10.0])
   expect is_close(solution.coefficients, [3.5, 1.4], 1e-12)
   expect is_close(solution.residuals, [1.1, -1.3, -0.7, 0.9], 1e-12)

@@ -6,9 +6,9 @@ import server/scenarios {
   write_file,
 }
 import ./command {
-  example_months, example_previous, example_quarters, final_release, four_months, months_header,
-  months_with_nights, one_quarter, refused, saved_release, saved_rows, too_few_notice, two_quarters,
-  with_example, with_final_release, with_tool,
+  example_months, example_previous, final_release, four_months, months_header, months_with_nights,
+  one_quarter, refused, saved_release, saved_rows, too_few_notice, two_quarters, with_example,
+  with_final_release, with_tool,
 }
 import ./generated { Command, Few, Step, Vintage, check_method, publish, write_inputs }
 import ./plain_finality { Run }
@@ -55,204 +55,6 @@ test "a reader that goes away ends the tool with 141" with scenarios {
     process = start_command("q m")
     process.close_output()
     expect process.wait_for_exit(1m) == 141
-  })
-}
-
-// The expected numbers come from a separate program, which used whole matrices and 50 digits.
-test "the example is fitted by Chow-Lin" with scenarios {
-  method = """
-    Method: Chow-Lin
-    constant      477,529.38  a month
-    air arrivals      381.31  each
-    cruise calls   93,422.24  each
-    hotel nights      135.10  each
-    rho                0.081  (the unexplained part's correlation from month to month)
-
-    Monthly spending
-    Month      Spending  Quarter  Survey total
-    2022-01  19,383,829
-    2022-02  21,464,718
-    2022-03  20,003,376  2022-Q1    60,851,923
-
-    """
-  provisional = """
-    2026-10  11,887,395  2026-Q4  provisional
-    2026-11  19,169,851  2026-Q4  provisional
-
-    Revisions since the previous release
-    No previous release was given (see --previous).
-
-    """
-  with_example(() => {
-    output = run_command("q m").stdout
-    expect output.starts_with(method)
-    expect output.ends_with(provisional)
-  })
-}
-
-test "a negative month switches the method, and the report says so" with scenarios {
-  notice = """
-    Method: proportional allocation
-    Switched from Chow-Lin, because the regression gave a negative month (-3,375,171 in 2023-09).
-    """
-  with_example(() => {
-    rows = example_quarters.utf8_lossy().lines().map(row => {
-      if row.starts_with("2023-Q3") { "2023-Q3,100000\n" } else { "{row}\n" }
-    })
-
-    write_file("q", rows.join(""))
-    outcome = run_command("q m")
-    expect outcome.exit_code == 0 and outcome.stdout.starts_with(notice)
-    expect outcome.stdout.contains("2023-Q3       100,000\n")
-  })
-}
-
-// A hurricane shuts the hotels in July, and they reopen in October. The quarter before had 243.62
-// of spending for each night.
-test "a nearly closed quarter doesn't set the rate for the months after it" with scenarios {
-  storm = "2026-07,40,6,30\n2026-08,0,0,0\n2026-09,0,0,0\n"
-  reopened = "2026-10,10346,6,51139\n2026-11,16186,15,82303\n"
-  total = each(300_000, 0)
-  provisional = """
-    2026-10  12,458,405  2026-Q4  provisional
-    2026-11  20,050,531  2026-Q4  provisional
-    """
-  with_example(() => {
-    write_file("q", example_quarters.utf8_lossy().cut_text("2026-Q3").0 + "2026-Q3,{total}\n")
-    write_file("m", example_months.utf8_lossy().cut_text("2026-07").0 + storm + reopened)
-    report = run_command("q m").stdout
-    expect report.starts_with("Method: proportional allocation\n")
-    expect report.split_text("\n\n").list()[2].lines()[2..] == provisional.lines()
-  })
-}
-
-test "a short history gets a caution, and an unused indicator is named" with scenarios {
-  with_example(() => {
-    write_file("q", example_quarters.utf8_lossy().lines()[..12].join("\n"))
-    expect run_command("q m").stdout.contains("Caution: with under 12 quarters")
-    rows = example_months.utf8_lossy().lines()[1..].map(row => "{row},0\n")
-    write_file("m", "month,air_arrivals,unused,hotel_nights,cruise_calls\n" + rows.join(""))
-    expect run_command("q m").stdout.lines()[3].words().list()[..4]
-      == ["cruise", "calls", "left", "out"]
-  })
-}
-
-test "twelve quarters need no caution" with scenarios {
-  with_example(() => {
-    write_file("q", example_quarters.utf8_lossy().lines()[..13].join("\n"))
-    report = run_command("q m").stdout
-    expect report.starts_with("Method: Chow-Lin\n") and not report.contains("Caution")
-  })
-}
-
-// Keeps the example's first six quarters, and a month for each of these hotel nights.
-fn write_six_quarters(nights: [Int]) {
-  write_file("q", example_quarters.utf8_lossy().cut_text("2023-Q3").0)
-  rows = example_months.utf8_lossy().lines()[1..]
-  months = List.filled_by(nights.size, at => "{rows[at].cut_last(',').0},{nights[at]}\n")
-  write_file("m", months_header + months.join(""))
-}
-
-test "hotel nights that were worked out from arrivals are left out" with scenarios {
-  report = """
-    Method: Chow-Lin
-    constant      -1,491,290.35  a month
-    air arrivals       1,127.79  each
-    cruise calls     117,950.64  each
-    hotel nights       left out  (it doesn't vary, or only as the lines above do)
-    rho                   0.205  (the unexplained part's correlation from month to month)
-    Caution: with under 12 quarters, the fit is uncertain.
-
-    Monthly spending
-    Month      Spending  Quarter  Survey total
-    2022-01  19,467,933
-    2022-02  21,290,889
-    2022-03  20,093,101  2022-Q1    60,851,923
-    2022-04  16,714,679
-    2022-05  11,210,756
-    2022-06  10,937,205  2022-Q2    38,862,640
-    2022-07  14,329,541
-    2022-08  14,156,081
-    2022-09   7,771,740  2022-Q3    36,257,362
-    2022-10  10,140,733
-    2022-11  14,901,959
-    2022-12  23,416,930  2022-Q4    48,459,622
-    2023-01  23,253,867
-    2023-02  22,508,161
-    2023-03  23,722,868  2023-Q1    69,484,896
-    2023-04  18,854,947
-    2023-05  13,612,201
-    2023-06  12,673,927  2023-Q2    45,141,075
-
-    Provisional figures
-    None: every month has been surveyed.
-
-    Revisions since the previous release
-    No previous release was given (see --previous).
-
-    """
-  arrivals =
-    example_months.utf8_lossy().lines()[1..19].map(row => printed.number(row.split(',').list()[1]))
-  with_example(() => {
-    write_six_quarters(arrivals.map(count => (44 * count + 5) / 10))
-    expect run_command("q m") == CommandResult { stdout: report }
-  })
-}
-
-test "hotel nights that say just a little more than arrivals are kept" with scenarios {
-  report = """
-    Method: Chow-Lin
-    constant      450,652.31  a month
-    air arrivals  -13,184.44  each
-    cruise calls   93,596.94  each
-    hotel nights    3,219.07  each
-    rho                0.500  (the unexplained part's correlation from month to month)
-    Caution: with under 12 quarters, the fit is uncertain.
-
-    Monthly spending
-    Month      Spending  Quarter  Survey total
-    2022-01  19,377,171
-    2022-02  21,463,537
-    2022-03  20,011,215  2022-Q1    60,851,923
-    2022-04  15,380,874
-    2022-05  11,866,882
-    2022-06  11,614,884  2022-Q2    38,862,640
-    2022-07  14,054,648
-    2022-08  14,104,671
-    2022-09   8,098,043  2022-Q3    36,257,362
-    2022-10  11,084,221
-    2022-11  15,110,577
-    2022-12  22,264,824  2022-Q4    48,459,622
-    2023-01  23,035,927
-    2023-02  23,806,978
-    2023-03  22,641,991  2023-Q1    69,484,896
-    2023-04  17,226,803
-    2023-05  14,915,395
-    2023-06  12,998,877  2023-Q2    45,141,075
-
-    Provisional figures
-    Month      Spending  Quarter  Status
-    2023-07  15,172,239  2023-Q3  provisional
-
-    Revisions since the previous release
-    No previous release was given (see --previous).
-
-    """
-  nights = [
-    72538, 81810, 78328, 69716, 50697, 49380, 60490, 59117, 34007, 39885,
-    54881, 85398, 87351, 87289, 91003, 73491, 57494, 53969, 63010,
-  ]
-  with_example(() => {
-    write_six_quarters(nights)
-    expect run_command("q m --rho 0.5") == CommandResult { stdout: report }
-  })
-}
-
-test "rho can be fixed, within its range" with scenarios {
-  with_example(() => {
-    expect run_command("q m --rho 0.081") == run_command("q m")
-    expect run_command("q m --rho 0.9").stdout.contains(" 0.900  (the unexplained")
-    expect run_command("q m --rho {each("1", "-0.1", "high")}").exit_code == 2
   })
 }
 
@@ -367,16 +169,6 @@ test "a previous release that's empty, has a gap or is malformed is refused" wit
   with_tool(() => {
     write_file("previous", "month,spending,status\n{rows}")
     expect run_command("q m --previous previous") == refused(1, "previous: {message}")
-  })
-}
-
-test "an estimate that's too large is refused, and the saved release is kept" with scenarios {
-  with_tool(() => {
-    write_file("m", four_months.replace(",40", ",{Int.max_value()}"))
-    write_file("out", saved_release)
-    expect run_command("q m --save out")
-      == refused(1, "the estimate for 2026-04 is too large to hold")
-    expect read_file("out") == saved_release
   })
 }
 

@@ -18,7 +18,12 @@ test "with a high correlation, a step between quarters becomes a ramp" {
 
 type Few = Int where 0 <= it <= 5
 
-test "it matches the textbook's matrices" (rho: Rho, residuals: [i8; 7], size: Few, later: Few) {
+test "the spread residuals and the determinant match the textbook's" (
+  rho: Rho,
+  residuals: [i8; 7],
+  size: Few,
+  later: Few,
+) {
   quarterly = residuals[..size + 1].map(residual => F64(residual))
   months = 3 * quarterly.size + later
   correlation = F64(rho.units) / 1000.0

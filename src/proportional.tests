@@ -1,3 +1,5 @@
+import server/scenarios { run_command, write_file }
+import ./command { example_months, example_quarters, with_example }
 import ./samples { Counts, history_of, island }
 
 fn spending(totals: [Amount], counts: [Counts]) -> List<Int> {
@@ -100,7 +102,10 @@ test "whichever quarters were closed, a later month has the rate that the notes 
 
 type Small = Int where 0 <= it <= 4
 
-test "so it does for any counts, of any one indicator" (quarters: [Small; 4], later: Small) {
+test "a later month has the rate that the notes give, for any counts of one indicator" (
+  quarters: [Small; 4],
+  later: Small,
+) {
   totals: List<Amount> = [1001, 703, 500, 97]
   (arrivals, calls, nights) = each((1, 0, 0), (0, 1, 0), (0, 0, 1))
   var counts = List<Counts>()
@@ -110,4 +115,23 @@ test "so it does for any counts, of any one indicator" (quarters: [Small; 4], la
 
   month: Counts = (later, later, later)
   expect spending(totals, counts + [month])[12] == later_by_the_notes(totals, counts, month)
+}
+
+// A hurricane shuts the hotels in July, and they reopen in October. The quarter before had 243.62
+// of spending for each night.
+test "a nearly closed quarter doesn't set the rate for the months after it" with scenarios {
+  storm = "2026-07,40,6,30\n2026-08,0,0,0\n2026-09,0,0,0\n"
+  reopened = "2026-10,10346,6,51139\n2026-11,16186,15,82303\n"
+  total = each(300_000, 0)
+  provisional = """
+    2026-10  12,458,405  2026-Q4  provisional
+    2026-11  20,050,531  2026-Q4  provisional
+    """
+  with_example(() => {
+    write_file("q", example_quarters.utf8_lossy().cut_text("2026-Q3").0 + "2026-Q3,{total}\n")
+    write_file("m", example_months.utf8_lossy().cut_text("2026-07").0 + storm + reopened)
+    report = run_command("q m").stdout
+    expect report.starts_with("Method: proportional allocation\n")
+    expect report.split_text("\n\n").list()[2].lines()[2..] == provisional.lines()
+  })
 }

@@ -1,3 +1,5 @@
+import server/scenarios { read_file, run_command, write_file }
+import ./command { example_quarters, four_months, refused, saved_release, with_example, with_tool }
 import ./samples { Counts, history_of, is_close, island }
 
 fn spending(release: Release) -> List<Int> { release.figures.map(figure => figure.spending) }
@@ -20,7 +22,7 @@ test "of two largest months, the earlier gains a unit and the later loses one" {
   expect spending(given_estimates([249.6, 249.9, 100.5, 0.0])) == [250, 249, 101, 0]
 }
 
-test "that holds for any small quarter, and no other month moves" {
+test "in any small quarter, only a largest month takes up the unit" {
   weights: List<Int> = [each(0..5), each(0..5), each(0..5)]
   miss = each(-1, 0, 1)
   total = Amount.of(weights.sum() + miss) else return
@@ -76,7 +78,7 @@ test "a carried month's estimate is ignored, even if it's negative or too large"
   expect spending(release) == [1, 2, 57, 250, 250, 100, 50]
 }
 
-test "any other negative month switches all but the carried months, and the first is quoted" {
+test "the first negative month that isn't carried is quoted, and switches all that aren't" {
   var estimates: List<F64> = [-9.0, 20.0, 49.0, 250.0, 250.0, 100.0, -7.0]
   at = each(3..7)
   estimates[at] = -1.0
@@ -122,7 +124,11 @@ test "any numbers give a release" (totals: [Amount; 6], counts: [Counts; 20], rh
 
 type Tiny = Int where 0 <= it <= 2
 
-test "so do tiny ones" (totals: [Tiny; 5], counts: [(Tiny, Tiny, Tiny); 17], rho: Rho?) {
+test "tiny totals and counts give a release" (
+  totals: [Tiny; 5],
+  counts: [(Tiny, Tiny, Tiny); 17],
+  rho: Rho?,
+) {
   check_any_history(
     totals.map(total => Amount(total)),
     counts.map(((a, b, c)) => (Count(a), Count(b), Count(c))),
@@ -133,4 +139,31 @@ test "so do tiny ones" (totals: [Tiny; 5], counts: [(Tiny, Tiny, Tiny); 17], rho
 test "an island with no visitors spends nothing" {
   release = Release(history_of(List.filled(6, 0), List.filled(19, (0, 0, 0))), none)
   expect spending(release) == List.filled(19, 0)
+}
+
+test "a negative month switches the method, and the report says so" with scenarios {
+  notice = """
+    Method: proportional allocation
+    Switched from Chow-Lin, because the regression gave a negative month (-3,375,171 in 2023-09).
+    """
+  with_example(() => {
+    rows = example_quarters.utf8_lossy().lines().map(row => {
+      if row.starts_with("2023-Q3") { "2023-Q3,100000\n" } else { "{row}\n" }
+    })
+
+    write_file("q", rows.join(""))
+    outcome = run_command("q m")
+    expect outcome.exit_code == 0 and outcome.stdout.starts_with(notice)
+    expect outcome.stdout.contains("2023-Q3       100,000\n")
+  })
+}
+
+test "an estimate that's too large is refused, and the saved release is kept" with scenarios {
+  with_tool(() => {
+    write_file("m", four_months.replace(",40", ",{Int.max_value()}"))
+    write_file("out", saved_release)
+    expect run_command("q m --save out")
+      == refused(1, "the estimate for 2026-04 is too large to hold")
+    expect read_file("out") == saved_release
+  })
 }
