@@ -1,4 +1,9 @@
+import server/scenarios { read_file, run_command, write_file }
+import ./command { four_months, refused, with_example, with_tool }
+import ./generated { Vintage, publish }
 import ./history { Amount }
+import ./printed
+import ./release_file
 import ./samples { january_2020 }
 import ./series { Status }
 
@@ -51,4 +56,87 @@ test "final months have to be whole quarters, unbroken from the first month" {
   } else {
     expect Published(rows.reversed()) fails :broken_final_months
   }
+}
+
+test "a previous release that's empty, has a gap or is malformed is refused" with scenarios {
+  (rows, message) = each(
+    ("", "there are no figures"),
+    ("2026-01,1,surveyed\n2026-03,1,surveyed\n", "there is no figure for 2026-02"),
+    ("2026-01,-1,surveyed\n", "spending: can't be negative, on line 2"),
+    ("2026-01,,surveyed\n", "spending: is empty, but must be a whole number, on line 2"),
+    (
+      "2026-01,1,settled\n",
+      "status: must be one of the allowed values (surveyed, provisional, final), on line 2",
+    ),
+    (
+      "2025-01,1000,final\n2025-02,2000,final\n2025-03,3000,surveyed\n",
+      "the final months aren't whole quarters, running unbroken from the first month",
+    ),
+  )
+  with_tool(() => {
+    write_file("previous", "month,spending,status\n{rows}")
+    expect run_command("q m --previous previous") == refused(1, "previous: {message}")
+  })
+}
+
+test "the report lists the revisions since the previous release" with scenarios {
+  previous = """
+    month,spending,status
+    2025-12,900,surveyed
+    2026-01,0,provisional
+    2026-02,2500,provisional
+    2026-03,3000,provisional
+    2026-04,3200,provisional
+    """
+  expected = """
+    Revisions since the previous release
+    Month    Previous    Now  Change  Percent  Status
+    2025-12       900                          withdrawn
+    2026-01         0  1,000  +1,000      n/a  surveyed, was provisional
+    2026-02     2,500  2,000    -500  -20.00%  surveyed, was provisional
+    2026-03     3,000  3,000       0    0.00%  surveyed, was provisional
+    2026-04     3,200  4,000    +800  +25.00%  provisional
+    Months revised: 5, unchanged: 0, new: 1.
+
+    """
+  with_tool(() => {
+    write_file("m", four_months + "2026-05,1,1,1\n")
+    write_file("previous", previous)
+    expect run_command("q m --previous previous").stdout.ends_with(expected)
+  })
+}
+
+test "a saved release reads back with no revisions" with scenarios {
+  with_example(() => {
+    expect run_command("q m --save out").exit_code == 0
+    expect (read_file("out") else "").ends_with("2026-11,19169851,provisional,chow-lin\n")
+    expect run_command("q m --previous out").stdout
+      .ends_with("previous release\nMonths revised: 0, unchanged: 59, new: 0.\n")
+  })
+}
+
+type Edit = keep | add_one | replace(Amount) | change_status
+
+// Two real releases seldom differ by just a unit, or in just a status.
+test "every difference from the previous release is printed" (vintage: Vintage, edits: [Edit; 5])
+    with scenarios {
+  with_tool(() => {
+    var previous = publish(vintage, 1, "first", "").rows
+    for at, edit row in previous {
+      match edits[at % 5] {
+        :keep => {}
+        :add_one => row.spending += 1
+        :replace(amount) => row.spending = amount
+        :change_status => row.status = if row.status == "surveyed" {
+          "provisional"
+        } else {
+          "surveyed"
+        }
+      }
+    }
+
+    write_file("edited", release_file.text_without_methods(previous.reversed()))
+    current = publish(vintage, 1, "second", " --previous edited")
+    printed.check_revisions(current.report, previous, current.rows)
+  })
 }
