@@ -1,6 +1,6 @@
 import random
 import server/scenarios { CommandResult, run_command, write_file }
-import ./command { example_months, example_quarters, months_header, with_example }
+import ./command { example_months, example_quarters, months_header, with_example, with_tool }
 import ./history { Amount }
 import ./printed
 import ./samples { Counts, history_of, is_close, island }
@@ -319,6 +319,80 @@ test "hotel nights that say just a little more than arrivals are kept" with scen
   ]
   with_example(() => {
     write_six_quarters(nights)
+    expect run_command("q m --rho 0.5") == CommandResult { stdout: report }
+  })
+}
+
+// Their variation is their own, so the 1/10,000 rule alone would keep them.
+test "arrivals that barely vary beside their size are left out, and the report says so"
+    with scenarios {
+  quarters = """
+    quarter,spending
+    2024-Q1,15200
+    2024-Q2,9100
+    2024-Q3,10300
+    2024-Q4,17900
+    2025-Q1,14800
+
+    """
+  months = """
+    month,air_arrivals,cruise_calls,hotel_nights
+    2024-01,1000000000,0,400
+    2024-02,1000000001,0,500
+    2024-03,1000000004,0,600
+    2024-04,1000000002,0,300
+    2024-05,1000000002,0,250
+    2024-06,1000000004,0,350
+    2024-07,1000000001,0,200
+    2024-08,1000000000,0,300
+    2024-09,1000000001,0,450
+    2024-10,1000000004,0,500
+    2024-11,1000000002,0,600
+    2024-12,1000000002,0,700
+    2025-01,1000000004,0,600
+    2025-02,1000000001,0,500
+    2025-03,1000000000,0,400
+    2025-04,1000000001,0,350
+
+    """
+  report = """
+    Method: Chow-Lin
+    constant        319.92  a month
+    air arrivals  left out  (it doesn't vary, or only as the lines above do)
+    cruise calls  left out  (it doesn't vary, or only as the lines above do)
+    hotel nights      9.40  each
+    rho              0.500  (the unexplained part's correlation from month to month)
+    Caution: with under 12 quarters, the fit is uncertain.
+
+    Monthly spending
+    Month    Spending  Quarter  Survey total
+    2024-01     4,148
+    2024-02     5,082
+    2024-03     5,970  2024-Q1        15,200
+    2024-04     3,030
+    2024-05     2,535
+    2024-06     3,535  2024-Q2         9,100
+    2024-07     2,298
+    2024-08     3,302
+    2024-09     4,700  2024-Q3        10,300
+    2024-10     5,076
+    2024-11     5,962
+    2024-12     6,862  2024-Q4        17,900
+    2025-01     5,878
+    2025-02     4,925
+    2025-03     3,997  2025-Q1        14,800
+
+    Provisional figures
+    Month    Spending  Quarter  Status
+    2025-04     3,568  2025-Q2  provisional
+
+    Revisions since the previous release
+    No previous release was given (see --previous).
+
+    """
+  with_tool(() => {
+    write_file("q", quarters)
+    write_file("m", months)
     expect run_command("q m --rho 0.5") == CommandResult { stdout: report }
   })
 }

@@ -144,6 +144,40 @@ test "once a closure is final, it no longer keeps the other months proportional"
   ]
   months =
     List.filled_by(nights.size, at => "{calendar.month_at(2024 * 12 + at)},100,2,{nights[at]}\n")
+  first_report = """
+    Method: proportional allocation
+    Switched from Chow-Lin, because the regression gave a negative month (-539 in 2024-05).
+    Spending follows hotel nights, or failing those, air arrivals and then cruise calls.
+
+    Monthly spending
+    Month    Spending  Quarter  Survey total
+    2024-01     3,733
+    2024-02     4,667
+    2024-03     5,600  2024-Q1        14,000
+    2024-04     1,500
+    2024-05         0
+    2024-06         0  2024-Q2         1,500
+    2024-07     1,734
+    2024-08     2,600
+    2024-09     3,467  2024-Q3         7,801
+    2024-10     4,753
+    2024-11     5,703
+    2024-12     6,654  2024-Q4        17,110
+    2025-01     5,572
+    2025-02     4,643
+    2025-03     3,715  2025-Q1        13,930
+    2025-04     2,751
+    2025-05     3,668
+    2025-06     4,586  2025-Q2        11,005
+
+    Provisional figures
+    Month    Spending  Quarter  Status
+    2025-07     5,503  2025-Q3  provisional
+
+    Revisions since the previous release
+    No previous release was given (see --previous).
+
+    """
   previous = """
     month,spending,status,method
     2024-01,3733,final,proportional
@@ -198,7 +232,7 @@ test "once a closure is final, it no longer keeps the other months proportional"
     write_file("q", quarters)
     write_file("m", months_header + months.join(""))
     write_file("p", previous)
-    expect run_command("q m --rho 0").stdout.starts_with("Method: proportional allocation\n")
+    expect run_command("q m --rho 0") == CommandResult { stdout: first_report }
     expect run_command("q m --previous p --rho 0 --save out") == CommandResult { stdout: report }
     expect (read_file("out") else "").starts_with(previous + "2024-07,1562,surveyed,chow-lin\n")
   })

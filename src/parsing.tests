@@ -159,6 +159,8 @@ test "a number at the limits is refused for its true reason, however it's spelle
     ("9223372036854775808.5", "must be a whole number"),
     ("9223372036854775808x", "must be a whole number"),
     ("+-9223372036854775808", "must be a whole number"),
+    ("1e19", "must be a whole number"),
+    ("1e3", "must be a whole number"),
     ("5.", "must be a whole number"),
     ("-", "must be a whole number"),
   )

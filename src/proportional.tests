@@ -1,5 +1,5 @@
-import server/scenarios { run_command, write_file }
-import ./command { example_months, example_quarters, with_example }
+import server/scenarios { CommandResult, run_command, write_file }
+import ./command { example_months, example_quarters, too_few_notice, with_example, with_tool }
 import ./samples { Counts, history_of, island }
 
 fn spending(totals: [Amount], counts: [Counts]) -> List<Int> {
@@ -133,5 +133,63 @@ test "a nearly closed quarter doesn't set the rate for the months after it" with
     report = run_command("q m").stdout
     expect report.starts_with("Method: proportional allocation\n")
     expect report.split_text("\n\n").list()[2].lines()[2..] == provisional.lines()
+  })
+}
+
+test "the report shares each quarter by the first indicator that it has, or else evenly"
+    with scenarios {
+  quarters = """
+    spending,source,quarter
+    100,,2025-Q4
+     900 ,"exit survey, airport",2025-Q1
+    60,,2025-Q3
+    600,,2025-Q2
+
+    """
+  months = """
+    month,air_arrivals,cruise_calls,hotel_nights
+    2025-01,5,1,10
+    2025-02,5,1,20
+    2025-03,5,1,30
+    2025-04,3,9,0
+    2025-05,2,0,0
+    2025-06,1,0,0
+    2025-07,0,0,0
+    2025-08,0,1,0
+    2025-09,0,2,0
+    2025-10,0,0,0
+    2025-11,0,0,0
+    2025-12,0,0,0
+    2026-01,4,1,25
+
+    """
+  report = """
+    Monthly spending
+    Month    Spending  Quarter  Survey total
+    2025-01       150
+    2025-02       300
+    2025-03       450  2025-Q1           900
+    2025-04       300
+    2025-05       200
+    2025-06       100  2025-Q2           600
+    2025-07         0
+    2025-08        20
+    2025-09        40  2025-Q3            60
+    2025-10        34
+    2025-11        33
+    2025-12        33  2025-Q4           100
+
+    Provisional figures
+    Month    Spending  Quarter  Status
+    2026-01       375  2026-Q1  provisional
+
+    Revisions since the previous release
+    No previous release was given (see --previous).
+
+    """
+  with_tool(() => {
+    write_file("q", quarters.replace("\n", "\r\n"))
+    write_file("m", months)
+    expect run_command("q m") == CommandResult { stdout: too_few_notice + report }
   })
 }

@@ -1,5 +1,5 @@
-import server/scenarios { read_file, run_command, write_file }
-import ./command { four_months, refused, with_example, with_tool }
+import server/scenarios { CommandResult, read_file, run_command, write_file }
+import ./command { four_months, one_quarter, refused, too_few_notice, with_example, with_tool }
 import ./generated { Vintage, publish }
 import ./history { Amount }
 import ./printed
@@ -103,6 +103,47 @@ test "the report lists the revisions since the previous release" with scenarios 
     write_file("m", four_months + "2026-05,1,1,1\n")
     write_file("previous", previous)
     expect run_command("q m --previous previous").stdout.ends_with(expected)
+  })
+}
+
+test "the report lists months withdrawn from either end, and only counts an unchanged one"
+    with scenarios {
+  previous = """
+    month,spending,status,method
+    2024-12,900,surveyed,proportional
+    2025-01,0,provisional,proportional
+    2025-02,2500,provisional,proportional
+    2025-03,3000,provisional,proportional
+    2025-04,4000,provisional,proportional
+    2025-05,700,provisional,proportional
+
+    """
+  report = """
+    Monthly spending
+    Month    Spending  Quarter  Survey total
+    2025-01     1,000
+    2025-02     2,000
+    2025-03     3,000  2025-Q1         6,000
+
+    Provisional figures
+    Month    Spending  Quarter  Status
+    2025-04     4,000  2025-Q2  provisional
+
+    Revisions since the previous release
+    Month    Previous    Now  Change  Percent  Status
+    2024-12       900                          withdrawn
+    2025-01         0  1,000  +1,000      n/a  surveyed, was provisional
+    2025-02     2,500  2,000    -500  -20.00%  surveyed, was provisional
+    2025-03     3,000  3,000       0    0.00%  surveyed, was provisional
+    2025-05       700                          withdrawn
+    Months revised: 5, unchanged: 1, new: 0.
+
+    """
+  with_tool(() => {
+    write_file("q", one_quarter.replace("2026", "2025"))
+    write_file("m", four_months.replace("2026", "2025"))
+    write_file("p", previous)
+    expect run_command("q m --previous p") == CommandResult { stdout: too_few_notice + report }
   })
 }
 

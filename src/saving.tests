@@ -144,6 +144,45 @@ test "a file's final months are spared just if --previous would accept it" with 
   })
 }
 
+test "a damaged release is replaced, and its replacement is spared as an input" with scenarios {
+  damaged = """
+    month,spending,status,method
+    2025-01,1500,final,proportional
+    2025-02,1500,final,proportional
+    2025-03,3000,surveyed,proportional
+
+    """
+  report = """
+    Monthly spending
+    Month    Spending  Quarter  Survey total
+    2025-01     1,000
+    2025-02     2,000
+    2025-03     3,000  2025-Q1         6,000
+
+    Provisional figures
+    Month    Spending  Quarter  Status
+    2025-04     4,000  2025-Q2  provisional
+
+    Revisions since the previous release
+
+    """
+  with_tool(() => {
+    write_file("q", one_quarter.replace("2026", "2025"))
+    write_file("m", four_months.replace("2026", "2025"))
+    write_file("r", damaged)
+    expect run_command("q m --save r") == CommandResult {
+      stdout: too_few_notice + report + "No previous release was given (see --previous).\n",
+    }
+
+    expect run_command("q m --previous r --save ./r")
+      == refused(2, "--save would overwrite the input r")
+    expect read_file("r") == saved_release.replace("2026", "2025")
+    expect run_command("q m --previous r") == CommandResult {
+      stdout: too_few_notice + report + "Months revised: 0, unchanged: 4, new: 0.\n",
+    }
+  })
+}
+
 test "a file that can't be read isn't replaced, since it may have final months" with scenarios {
   with_final_release(() => {
     file_details.chmod("draft", 0o200)

@@ -3,7 +3,8 @@ import random
 import server/scenarios { CommandResult, read_file, run_command, write_file }
 import ./calendar { Quarter, month_at }
 import ./command {
-  four_months, months_with_nights, saved_release, saved_rows, too_few_notice, with_tool,
+  four_months, months_with_nights, saved_release, saved_rows, too_few_notice, two_quarters,
+  with_tool,
 }
 import ./generated { Command, Few, Step, Vintage, publish }
 import ./plain_tolerance
@@ -202,6 +203,51 @@ test "a change of just the tolerance is left, up or down, and one more unit isn'
       [181_000, 119_000, 211_001, 148_999],
     )
     expect run_command("q m --previous p --tolerance 1000")
+      == CommandResult { stdout: too_few_notice + report }
+  })
+}
+
+test "the report revises months within the tolerance whose changes don't cancel out"
+    with scenarios {
+  months = """
+    month,air_arrivals,cruise_calls,hotel_nights
+    2025-01,5,1,10
+    2025-02,5,1,20
+    2025-03,5,1,30
+    2025-04,5,1,30
+    2025-05,5,1,20
+    2025-06,5,1,10
+
+    """
+  report = """
+    Monthly spending
+    Month    Spending  Quarter  Survey total
+    2025-01     1,020
+    2025-02     1,980
+    2025-03     3,000  2025-Q1         6,000
+    2025-04     4,500
+    2025-05     3,000
+    2025-06     1,500  2025-Q2         9,000
+
+    Provisional figures
+    None: every month has been surveyed.
+
+    Revisions since the previous release
+    Month    Previous    Now  Change  Percent  Status
+    2025-03     3,020  3,000     -20   -0.66%  surveyed
+    2025-04     4,560  4,500     -60   -1.32%  surveyed
+    2025-05     2,970  3,000     +30   +1.01%  surveyed
+    2025-06     1,470  1,500     +30   +2.04%  surveyed
+    Months revised: 4, unchanged: 2, new: 0.
+    Months left as published, within the tolerance of 50: 2.
+
+    """
+  previous = release_file.rows_from(2025, [], [1020, 1980, 3020, 4560, 2970, 1470], [])
+  with_tool(() => {
+    write_file("q", two_quarters)
+    write_file("m", months)
+    write_file("p", release_file.text(previous))
+    expect run_command("q m --previous p --tolerance 50")
       == CommandResult { stdout: too_few_notice + report }
   })
 }
