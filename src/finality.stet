@@ -2,7 +2,7 @@
 import time { YearMonth }
 import ./calendar { Quarter, month_serial, quarter_of }
 import ./history { Count, History, Survey }
-import ./revisions { Published }
+import ./published { Published }
 import ./series { Figure, are_shares, keeps_totals, marks_provisional, quarter_spending }
 
 // `carried` has the quarter's months in the previous release, or is none if it takes this run's.

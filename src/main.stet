@@ -9,9 +9,10 @@ import ./finality { Request, are_as_asked, is_settled, keeps_final }
 import ./history { Activity, Amount, History, Survey }
 import ./noise { Rho }
 import ./parsing { parse_rows }
+import ./published { Published }
 import ./release { Release }
 import ./report
-import ./revisions { Comparison, Published, has_final_months_of }
+import ./revisions { Comparison, has_final_months_of }
 import ./series { Figure }
 
 // There's no other way to write a file, so the claims below cover every write.

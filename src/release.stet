@@ -6,7 +6,7 @@ import ./finality { FinalQuarter, Request, is_carried, is_settled }
 import ./history { Amount, Count, History }
 import ./noise { Rho }
 import ./proportional { is_in_scale, is_modest, is_proportional }
-import ./revisions { Published }
+import ./published { Published }
 import ./series {
   Allocation, Figure, TooLarge, are_shares, keeps_totals, marks_provisional, quarter_spending,
 }

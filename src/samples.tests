@@ -1,7 +1,8 @@
-// Short ways for tests to write a history.
+// Short ways for tests to write a history or a figure.
 import random
 import ./calendar { month_at, quarter_of }
 import ./history { Activity, Amount, Count, History, Survey }
+import ./series { Figure, Status }
 
 pub const january_2020 = 2020 * 12
 
@@ -26,6 +27,11 @@ pub fn months_of(counts: [Counts]) -> List<Activity> {
 
 pub fn history_of(totals: [Amount], counts: [Counts]) -> History {
   History(surveys_of(totals), months_of(counts))
+}
+
+// The figure for the month at this position, counting from 2020-01.
+pub fn figure(at: Size, spending: Amount, status: Status = :surveyed) -> Figure {
+  Figure { month: month_at(january_2020 + at), spending, status }
 }
 
 pub fn is_close(left: [F64], right: [F64], tolerance: F64) -> Bool {

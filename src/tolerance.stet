@@ -2,7 +2,7 @@
 import ./calendar { quarter_of }
 import ./finality { FinalQuarter, Request, are_as_asked, is_reopened, is_settled }
 import ./history { Amount, Count, History }
-import ./revisions { Published }
+import ./published { Published }
 import ./series { Figure, are_shares, keeps_totals, quarter_spending }
 
 // The month's published spending if the tolerance covers the change, and otherwise its new one.

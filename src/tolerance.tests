@@ -1,7 +1,7 @@
 import io
 import random
 import server/scenarios { CommandResult, read_file, run_command, write_file }
-import ./calendar { Quarter, month_at }
+import ./calendar { Quarter }
 import ./command {
   four_months, months_with_nights, saved_release, saved_rows, too_few_notice, two_quarters,
   with_tool,
@@ -10,15 +10,14 @@ import ./generated { Command, Few, Step, Vintage, publish }
 import ./plain_tolerance
 import ./printed
 import ./release_file { Row }
-import ./samples { history_of, january_2020 }
+import ./samples { figure, history_of }
 
 // Months from 2020-01, of which the first three are surveyed.
 fn figures_of(amounts: [Amount]) -> List<Figure> {
-  List.filled_by(amounts.size, at => Figure {
-    month: month_at(january_2020 + at),
-    spending: amounts[at],
-    status: if at < 3 { :surveyed } else { :provisional },
-  })
+  List.filled_by(
+    amounts.size,
+    at => figure(at, amounts[at], if at < 3 { :surveyed } else { :provisional }),
+  )
 }
 
 fn spending(
