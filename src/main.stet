@@ -13,7 +13,7 @@ import ./published { Published }
 import ./release { Release }
 import ./report
 import ./revisions { Comparison, has_final_months_of }
-import ./series { Figure }
+import ./series
 
 // There's no other way to write a file, so the claims below cover every write.
 claim never uses files except [files.read, io.save_or_print, Snapshot.replace_if_unchanged]
@@ -64,18 +64,25 @@ type Failure =
   | undoes_final(Text)
   | write_failed(Text)
 
+fn read_input(file: cli.File) -> List<u8> {
+  io.read(file.path()) catch e { fail Failure.read_failed("{e}") }
+}
+
 fn read_rows<Row: csv.Csv + Owned>(file: cli.File) -> List<Row> {
-  bytes = io.read(file.path()) catch e { fail Failure.read_failed("{e}") }
-  parse_rows<Row>(bytes) catch e { fail Failure.bad_data("{file.text()}: {e}") }
+  contents = read_input(file)
+  parse_rows<Row>(contents) catch e { fail Failure.bad_data("{file.text()}: {e}") }
 }
 
 fn read_release(file: cli.File) -> Published {
   claim if succeeds {
-    any read_rows<Figure>(source) returned rows { source == file and result == Published(rows) }
+    any read_input(source) returned contents {
+      source == file
+        and any Published.parse(parsed) returned found { parsed == contents and found == result }
+    }
   }
 
-  rows = read_rows<Figure>(file)
-  Published(rows) catch e { fail Failure.bad_data("{file.text()}: {e}") }
+  contents = read_input(file)
+  Published.parse(contents) catch e { fail Failure.bad_data("{file.text()}: {e}") }
 }
 
 fn as_published(release: Release) -> Published {
@@ -94,11 +101,6 @@ spec fn is_other_file(output: Path, input: cli.File) -> Bool {
   any io.is_same_file(first, second) returned false { first == output and second == input.path() }
 }
 
-// This is none if --previous wouldn't accept the contents.
-fn parse_release(contents: [u8]) -> Published? {
-  Published(parse_rows<Figure>(contents)) catch _ { none }
-}
-
 // A name that's free counts too, since another run may be about to save there.
 fn is_ordinary_file(path: Path) -> Bool {
   found = io.stat(path) else return true
@@ -108,11 +110,22 @@ fn is_ordinary_file(path: Path) -> Bool {
 // If the file held a release, this one has all its final months, as final and at the same figures.
 spec fn spares(release: Release, seen: Snapshot) -> Bool {
   if seen.bytes is some(contents) {
-    any parse_release(parsed) returned found {
-      parsed == contents
-        and if found is some(replaced) { has_final_months_of(release.figures, replaced) }
-    }
+    Published.parse(contents) failed
+      or any Published.parse(parsed) returned replaced {
+        parsed == contents and has_final_months_of(release.figures, replaced)
+      }
   }
+}
+
+// `seen` is what `output` holds. Anything that --previous would refuse has no final months.
+fn refuse_to_undo_final_months(release: Release, seen: Snapshot, output: cli.File) {
+  claim if succeeds { spares(release, seen) }
+
+  contents = seen.bytes else return
+  replaced = Published.parse(contents) catch _ { return }
+  month = revisions.first_undone(replaced, as_published(release)) else return
+  problem = "--save would lose or change {month}, which is final in {output.text()}"
+  fail Failure.undoes_final("{problem}. Save under another name")
 }
 
 // Writes the release, unless that would undo a final month of the one that's there.
@@ -132,13 +145,7 @@ fn write_release(release: Release, output: cli.File) {
   text = release.csv_text()
   while is_ordinary_file(output.path()) {
     seen = file_changes.snapshot(output.path())
-    if seen.bytes is some(contents)
-        and parse_release(contents) is some(replaced)
-        and revisions.first_undone(replaced, as_published(release)) is some(month) {
-      problem = "--save would lose or change {month}, which is final in {output.text()}"
-      fail Failure.undoes_final("{problem}. Save under another name")
-    }
-
+    refuse_to_undo_final_months(release, seen, output)
     seen.replace_if_unchanged(output.path(), text) catch e {
       // Another run has saved first, and may have made more months final.
       if e.reason is :changed { continue }

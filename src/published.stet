@@ -1,6 +1,7 @@
 // A release as it's read back from its file.
 import time { YearMonth }
 import ./calendar { month_at, month_serial }
+import ./parsing { parse_rows }
 import ./series { Figure }
 
 // A release's figures: at least one, in order, with no month missing or repeated. The final months
@@ -61,6 +62,17 @@ pub fn Published.new(rows: [Figure]) -> Published {
   }
 
   Published { figures, final_months }
+}
+
+// This alone decides which files are releases, both for --previous and for the guard on --save.
+pub fn Published.parse(contents: [u8]) -> Published {
+  claim if succeeds {
+    any parse_rows<Figure>(parsed) returned rows {
+      parsed == contents and result == Published(rows)
+    }
+  }
+
+  Published(parse_rows<Figure>(contents))
 }
 
 pub fn Published.get(self, month: YearMonth) -> Figure? {
