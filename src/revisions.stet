@@ -1,5 +1,4 @@
 // What has changed since the previous release.
-import time { YearMonth }
 import ./calendar { month_serial }
 import ./published { Published }
 import ./series { Figure }
@@ -16,7 +15,7 @@ spec fn repeats(release: Published, figure: Figure) -> Bool {
   }
 }
 
-fn is_revised(before: Figure, after: Figure?) -> Bool {
+pub fn is_revised(before: Figure, after: Figure?) -> Bool {
   now = after else return true
   now.spending != before.spending or now.status != before.status
 }
@@ -59,33 +58,4 @@ pub fn compare(previous: Published, current: Published) -> Comparison {
     added: current.figures.count(figure => previous.get(figure.month) is none),
     revisions,
   }
-}
-
-// The release has that month as final, with the same spending.
-spec fn has_as_final(figures: [Figure], before: Figure) -> Bool {
-  any after in figures {
-    after.month == before.month and after.spending == before.spending and after.status is :final
-  }
-}
-
-pub spec fn has_final_months_of(figures: [Figure], replaced: Published) -> Bool {
-  every before in replaced.figures {
-    if before.status is :final { has_as_final(figures, before) }
-  }
-}
-
-// The first final month that would be lost or changed, if `current` took the other's place.
-pub fn first_undone(replaced: Published, current: Published) -> YearMonth? {
-  claim (result is none) == has_final_months_of(current.figures, replaced)
-  claim if result is some(month) {
-    any at, before in replaced.figures {
-      before.month == month
-        and before.status is :final
-        and not has_as_final(current.figures, before)
-        and every earlier in 0..at { has_as_final(current.figures, replaced.figures[earlier]) }
-    }
-  }
-
-  finals = replaced.figures[..replaced.final_months]
-  finals.first_where(before => is_revised(before, current.get(before.month)))?.month
 }
