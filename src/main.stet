@@ -20,9 +20,9 @@ part saving
 
 // There's no other way to write a file, so the claims below cover every write.
 claim never uses files except [files.read, io.save_or_print, Snapshot.replace_if_unchanged]
-claim never uses io.save_or_print except [write_release]
-claim never uses Snapshot.replace_if_unchanged except [write_release]
-claim never uses write_release except [run]
+claim never uses io.save_or_print except [write_sparing_final_months]
+claim never uses Snapshot.replace_if_unchanged except [write_sparing_final_months]
+claim never uses write_sparing_final_months except [run]
 
 // Turns quarterly visitor spending into monthly estimates that keep every quarterly total.
 data Options {
@@ -190,22 +190,22 @@ fn run(options: Options) {
 
   // That report is printed, once, and its release is the one that's saved, before that.
   claim before print(output) { last report.text returned text and text == output }
-  claim before save(saved, _, _) {
+  claim before save_sparing_inputs(saved, _, _) {
     any report.text(_, release, _) returned _ { identical(saved, release) }
   }
 
   claim before print(_) {
     if options.save is some(file) {
-      any save(_, output, _) returned _ { output == file }
+      any save_sparing_inputs(_, output, _) returned _ { output == file }
     }
   }
 
   claim report.text.calls.size <= 1 and print.calls.size <= 1
   claim if succeeds { print returned _ }
-  claim never uses Stdout except [print, save]
+  claim never uses Stdout except [print, save_sparing_inputs]
 
   // Only the file that --save names is written, and only once it's known not to be an input.
-  claim before write_release(_, file) {
+  claim before write_sparing_final_months(_, file) {
     options.save == some(file)
       and is_other_file(file.path(), options.quarters)
       and is_other_file(file.path(), options.months)
@@ -235,7 +235,7 @@ fn run(options: Options) {
 
   comparison = previous.map(before => compare_with(before, release))
   output = report.text(history, release, comparison)
-  if options.save is some(file) { save(release, file, options.inputs()) }
+  if options.save is some(file) { save_sparing_inputs(release, file, options.inputs()) }
   print(output)
 }
 

@@ -32,7 +32,7 @@ fn first_undone(replaced: Published, current: Published) -> YearMonth? {
 }
 
 // If the file held a release, this one has all its final months, as final and at the same figures.
-spec fn spares(release: Release, seen: Snapshot) -> Bool {
+spec fn spares_final_months(release: Release, seen: Snapshot) -> Bool {
   if seen.bytes is some(contents) {
     Published.parse(contents) failed
       or any Published.parse(parsed) returned replaced {
@@ -43,7 +43,7 @@ spec fn spares(release: Release, seen: Snapshot) -> Bool {
 
 // `seen` is what `output` holds. Anything that --previous would refuse has no final months.
 fn refuse_to_undo_final_months(release: Release, seen: Snapshot, output: cli.File) {
-  claim if succeeds { spares(release, seen) }
+  claim if succeeds { spares_final_months(release, seen) }
 
   contents = seen.bytes else return
   replaced = Published.parse(contents) catch _ { return }
@@ -52,43 +52,50 @@ fn refuse_to_undo_final_months(release: Release, seen: Snapshot, output: cli.Fil
   fail Failure.undoes_final("{problem}. Save under another name")
 }
 
-// A name that's free counts too, since another run may be about to save there.
-fn is_ordinary_file(path: Path) -> Bool {
-  found = io.stat(path) else return true
-  found.kind is :file
+// Whether something other than an ordinary file has this name, such as a pipe or a terminal.
+fn is_special_file(path: Path) -> Bool { io.stat(path) is some(found) and found.kind is not :file }
+
+type Attempt =
+  | replaced
+  | overtaken        // Another run saved first, and may have made more months final.
+  | not_replaceable  // The name can only be written through, if at all.
+
+// Checks what the file holds, and replaces it only if it still holds that. A name that's free is
+// treated the same way, since another run may be about to save there.
+fn try_to_replace(release: Release, text: Str, output: cli.File) -> Attempt {
+  if is_special_file(output.path()) { return :not_replaceable }
+  seen = file_changes.snapshot(output.path())
+  refuse_to_undo_final_months(release, seen, output)
+  seen.replace_if_unchanged(output.path(), text) catch e {
+    return match e.reason {
+      :changed => :overtaken
+      // A name such as /dev/stdout can lead to an ordinary file.
+      :invalid | :denied => :not_replaceable
+      else => fail e
+    }
+  }
+
+  :replaced
 }
 
 // Writes the release, unless that would undo a final month of the one that's there.
-fn write_release(release: Release, output: cli.File) {
+fn write_sparing_final_months(release: Release, output: cli.File) {
   claim before file_changes.snapshot(path, _) { path == output.path() }
-  claim before is_ordinary_file(path) { path == output.path() }
+  claim before is_special_file(path) { path == output.path() }
   claim before Snapshot.replace_if_unchanged(seen, path, contents, _) {
-    path == output.path() and contents == release.csv_text() and spares(release, seen)
+    path == output.path() and contents == release.csv_text() and spares_final_months(release, seen)
   }
 
   claim before io.save_or_print(path, _) { path == some(output.path()) }
   claim before io.save_or_print(_, _) {
-    (last is_ordinary_file returned false)
-      or (last file_changes.snapshot returned seen and spares(release, seen))
+    (last is_special_file returned true)
+      or (last file_changes.snapshot returned seen and spares_final_months(release, seen))
   }
 
   text = release.csv_text()
-  while is_ordinary_file(output.path()) {
-    seen = file_changes.snapshot(output.path())
-    refuse_to_undo_final_months(release, seen, output)
-    seen.replace_if_unchanged(output.path(), text) catch e {
-      // Another run has saved first, and may have made more months final.
-      if e.reason is :changed { continue }
-
-      // A name such as /dev/stdout can lead to an ordinary file, but can only be written through.
-      if e.reason is :invalid | :denied { break }
-      fail e
-    }
-
-    return
-  }
-
-  io.save_or_print(output.path(), add => add(text))
+  var attempt = try_to_replace(release, text, output)
+  while attempt is :overtaken { attempt = try_to_replace(release, text, output) }
+  if attempt is :not_replaceable { io.save_or_print(output.path(), add => add(text)) }
 }
 
 spec fn is_other_file(output: Path, input: cli.File) -> Bool {
@@ -97,8 +104,8 @@ spec fn is_other_file(output: Path, input: cli.File) -> Bool {
 
 // The previous release counts as an input. If it were replaced, a second run would show no
 // revisions, and what had been published would be lost.
-fn save(release: Release, output: cli.File, inputs: [cli.File]) {
-  claim before write_release(written, file) {
+fn save_sparing_inputs(release: Release, output: cli.File, inputs: [cli.File]) {
+  claim before write_sparing_final_months(written, file) {
     identical(written, release)
       and file == output
       and every input in inputs { is_other_file(output.path(), input) }
@@ -119,7 +126,7 @@ fn save(release: Release, output: cli.File, inputs: [cli.File]) {
     }
   }
 
-  write_release(release, output) catch io.Error(e) {
+  write_sparing_final_months(release, output) catch io.Error(e) {
     fail Failure.write_failed("the release wasn't saved: {e}")
   }
 }

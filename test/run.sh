@@ -66,6 +66,7 @@ cmp out both
 ln -s /dev/stdout stream
 expect_exit 0 "$PROGRAM" quarters.csv months.csv --save stream
 cmp out both
+expect_text err 'A save was denied'  # The library logs this needlessly, as README.md warns.
 expect_exit 0 "$PROGRAM" quarters.csv months.csv --save /dev/stderr
 cmp err second.csv
 expect_exit 0 "$PROGRAM" quarters.csv months.csv --save /dev/fd/3 3> described.csv
