@@ -1,11 +1,10 @@
 // The Chow-Lin method. Quarterly spending is regressed on a constant and the indicators' quarterly
 // sums, by generalized least squares. A month's estimate is that relation applied to its own
 // indicators, plus its part of the residuals.
-import big { Integer }
 import ./history { Activity, History, Indicator }
 import ./least_squares
 import ./noise { Noise, Rho }
-import ./redundancy { is_redundant }
+import ./redundancy { Column, is_redundant }
 
 // One more than there are coefficients. With fewer, any totals at all would fit perfectly.
 pub const min_quarters = 5
@@ -25,31 +24,22 @@ fn Model.predict(self, month: Activity) -> F64 {
 // The quarterly data. The first column is the constant's, and then there's one for each indicator.
 data Design { totals: List<F64>, columns: List<List<F64>>, indicators: List<Indicator> }
 
-fn exact_sums(history: History, indicator: Indicator) -> List<Integer> {
-  List.filled_by(history.surveys.size, at => {
-    counts = history.months_of(at).map(month => month.count(indicator))
-    Integer.from_int(counts[0]).add_int(counts[1]).add_int(counts[2])
-  })
-}
-
 // Leaves out an indicator that adds next to nothing to those before it, as when no cruise ship ever
 // calls, or hotel nights were worked out from arrivals.
 fn Design.new(history: History) -> Design {
-  quarters = history.surveys.size
-  var columns: List<List<F64>> = [List.filled(quarters, 3.0)], indicators = List<Indicator>()
+  var columns: List<Column> = [Column(history, _ => 1)], indicators = List<Indicator>()
   for indicator in Indicator.all {
-    sums = List.filled_by(quarters, at => {
-      history.months_of(at).sum(month => F64(month.count(indicator)))
-    })
-
-    if least_squares.explains(columns, sums) { continue }
-    kept = indicators.map(earlier => exact_sums(history, earlier))
-    if is_redundant(exact_sums(history, indicator), kept) { continue }
-    columns.push(sums)
+    column = Column(history, month => month.count(indicator))
+    if is_redundant(column, columns) { continue }
+    columns.push(column)
     indicators.push(indicator)
   }
 
-  Design { totals: history.surveys.map(survey => F64(survey.spending)), columns, indicators }
+  Design {
+    totals: history.surveys.map(survey => F64(survey.spending)),
+    columns: columns.map(column => column.rounded),
+    indicators,
+  }
 }
 
 // The solution's residuals are whitened.
