@@ -49,10 +49,10 @@ pub fn solve(columns: [List<F64>], target: [F64]) -> Solution {
 }
 
 // What's left of a vector counts as nothing below this share of its length. R's lm uses the same.
-const tolerance = 1e-7
+const negligible_share = 1e-7
 
 // Returns true if the target is a combination of the columns, apart from rounding.
 pub fn explains(columns: [List<F64>], target: [F64]) -> Bool {
   unexplained = sum_of_squares(solve(columns, target).residuals)
-  unexplained <= tolerance * tolerance * sum_of_squares(target)
+  unexplained <= negligible_share * negligible_share * sum_of_squares(target)
 }

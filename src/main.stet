@@ -122,7 +122,7 @@ spec fn follows_tolerance(
         and release.is_tolerant_of(made, history, previous, request, tolerance)
     }
   } else {
-    identical(made, release) and release.left is none
+    identical(made, release) and release.left_as_published is none
   }
 }
 

@@ -79,7 +79,7 @@ pub spec fn is_proportional(figures: [Figure], history: History, finals: [FinalQ
 
 // A provisional month is never more than the best surveyed quarter, unless it has more hotel nights
 // than any quarter had, or none had any.
-pub spec fn is_in_scale(figures: [Figure], history: History) -> Bool {
+pub spec fn is_at_most_largest_total(figures: [Figure], history: History) -> Bool {
   every at in 3 * history.surveys.size..figures.size {
     needed = max(1, history.months[at].hotel_nights)
     if any quarter in 0..history.surveys.size { nights(history, quarter) >= needed } {
@@ -190,7 +190,7 @@ fn allocate(history: History) -> Allocation {
 pub fn figures(history: History) -> List<Figure> {
   claim if is_modest(history) { succeeds }
   claim if succeeds { is_proportional(result, history, []) }
-  claim if succeeds { is_in_scale(result, history) }
+  claim if succeeds { is_at_most_largest_total(result, history) }
   claim if succeeds {
     every figure in result {
       figure.method is :proportional and figure.status is not :final

@@ -5,12 +5,12 @@ import ./chow_lin { Fit, Model }
 import ./finality { FinalQuarter, Request, is_carried, is_settled }
 import ./history { Amount, Count, History }
 import ./noise { Rho }
-import ./proportional { is_in_scale, is_modest, is_proportional }
+import ./proportional { is_at_most_largest_total, is_modest, is_proportional }
 import ./published { Published }
 import ./series {
   Allocation, Figure, TooLarge, are_shares, keeps_totals, marks_provisional, quarter_spending,
 }
-import ./tolerance { leaves_all_it_can, leaves_only_trifles }
+import ./tolerance { finals_stay_settled, leave_trifles, leaves_all_it_can, leaves_only_trifles }
 
 pub type Method = chow_lin(Model) | proportional(Reason)
 
@@ -18,13 +18,13 @@ pub type Method = chow_lin(Model) | proportional(Reason)
 pub type Reason = too_few_quarters | negative_month(month: YearMonth, estimate: F64)
 
 // How many months were left as published, that would have changed but for the tolerance.
-pub data Left { tolerance: Amount, months: Size }
+pub data LeftAsPublished { tolerance: Amount, months: Size }
 
 pub data Release {
   method: Method,
   finals: List<FinalQuarter>,
   figures: List<Figure>,
-  left: Left? = none,
+  left_as_published: LeftAsPublished? = none,
 }
 
 // An estimate in whole units, if it's one that can be published.
@@ -156,7 +156,7 @@ pub fn Release.new(history: History, fixed_rho: Rho?, finals: [FinalQuarter] = [
     result.finals == finals and is_settled(result.figures, finals)
   }
 
-  claim if succeeds { labels_figures(result) and result.left is none }
+  claim if succeeds { labels_figures(result) and result.left_as_published is none }
   claim if succeeds { keeps_totals(result.figures, history) }
   claim if succeeds { marks_provisional(result.figures, history) }
   claim if succeeds {
@@ -168,7 +168,9 @@ pub fn Release.new(history: History, fixed_rho: Rho?, finals: [FinalQuarter] = [
     }
   }
 
-  claim if succeeds and result.method is :proportional(_) { is_in_scale(result.figures, history) }
+  claim if succeeds and result.method is :proportional(_) {
+    is_at_most_largest_total(result.figures, history)
+  }
 
   // Only a number that's too large is refused.
   claim if is_modest(history)
@@ -195,14 +197,14 @@ pub spec fn Release.is_tolerant_of(
   history: History,
   previous: Published,
   request: Request,
-  limit: Amount,
+  tolerance: Amount,
 ) -> Bool {
   identical(@method, fresh.method)
     and @finals == fresh.finals
-    and leaves_only_trifles(@figures, fresh.figures, previous, request, limit)
-    and leaves_all_it_can(@figures, history, fresh.figures, previous, request, limit)
-    and @left is some(left)
-    and left.tolerance == limit
+    and leaves_only_trifles(@figures, fresh.figures, previous, request, tolerance)
+    and leaves_all_it_can(@figures, history, fresh.figures, previous, request, tolerance)
+    and @left_as_published is some(left)
+    and left.tolerance == tolerance
     and left.months == changed_months(@figures, fresh.figures)
 }
 
@@ -212,24 +214,24 @@ pub fn Release.apply_tolerance(
   history: History,
   previous: Published,
   request: Request,
-  limit: Amount,
+  tolerance: Amount,
 ) {
   proved require keeps_totals(@figures, history) and marks_provisional(@figures, history)
   proved require finality.are_as_asked(@finals, history, previous, request)
   proved require is_settled(@figures, @finals)
-  claim @is_tolerant_of(old self, history, previous, request, limit)
+  claim @is_tolerant_of(old self, history, previous, request, tolerance)
   claim keeps_totals(@figures, history) and marks_provisional(@figures, history)
   claim is_settled(@figures, @finals)
 
-  figures = tolerance.apply(history, @figures, previous, request, limit)
-  proof tolerance.finals_stay_settled(figures, history, @figures, @finals, previous, request, limit)
+  figures = leave_trifles(history, @figures, previous, request, tolerance)
+  proof finals_stay_settled(figures, history, @figures, @finals, previous, request, tolerance)
   var months = 0
   for at, figure in figures {
     if figure.spending != @figures[at].spending { months += 1 }
   }
 
   @figures = figures
-  @left = Left { tolerance: limit, months }
+  @left_as_published = LeftAsPublished { tolerance, months }
 }
 
 spec fn csv_line(figure: Figure) -> [u8] {

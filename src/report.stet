@@ -5,7 +5,7 @@ import ./calendar { quarter_of }
 import ./chow_lin { Model }
 import ./finality { FinalQuarter, is_corrected }
 import ./history { History, Indicator }
-import ./release { Left, Method, Reason, Release }
+import ./release { LeftAsPublished, Method, Reason, Release }
 import ./revisions { Comparison, Revision }
 import ./scale { Scale }
 import ./series { Figure, keeps_totals, marks_provisional }
@@ -259,8 +259,8 @@ fn revisions_section(comparison: Comparison?) -> Text {
   section(revisions_title, revisions_table(found.revisions), revision_columns) + counts
 }
 
-fn tolerance_line(left: Left?) -> Text {
-  claim if left is some(found) {
+fn tolerance_line(count: LeftAsPublished?) -> Text {
+  claim if count is some(found) {
     result
       == "Months left as published, within the tolerance of "
         + decimal_with_commas(found.tolerance)
@@ -269,7 +269,7 @@ fn tolerance_line(left: Left?) -> Text {
     result == ""
   }
 
-  Left { tolerance, months } = left else return ""
+  LeftAsPublished { tolerance, months } = count else return ""
   "Months left as published, within the tolerance of {tolerance.with_commas()}: {months}.\n"
 }
 
@@ -289,14 +289,14 @@ pub fn text(history: History, release: Release, comparison: Comparison?) -> Text
       + caution_lines(Scale(release.figures))
       + "\n"
       + revisions_section(comparison)
-      + tolerance_line(release.left)
+      + tolerance_line(release.left_as_published)
 
   sections = [
     method_section(history, release) + final_section(release.finals),
     surveyed_section(surveyed_rows(history, release.figures)),
     provisional_section(provisional_rows(history, release.figures))
       + caution_lines(Scale(release.figures)),
-    revisions_section(comparison) + tolerance_line(release.left),
+    revisions_section(comparison) + tolerance_line(release.left_as_published),
   ]
   sections.join("\n")
 }

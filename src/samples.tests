@@ -34,10 +34,10 @@ pub fn figure(at: Size, spending: Amount, status: Status = :surveyed) -> Figure 
   Figure { month: month_at(january_2020 + at), spending, status }
 }
 
-pub fn is_close(left: [F64], right: [F64], tolerance: F64) -> Bool {
+pub fn is_close(left: [F64], right: [F64], margin: F64) -> Bool {
   if left.size != right.size { return false }
   for at, value in left {
-    if not ((value - right[at]).abs() <= tolerance) { return false }
+    if not ((value - right[at]).abs() <= margin) { return false }
   }
 
   true

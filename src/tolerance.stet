@@ -101,7 +101,7 @@ pub spec fn leaves_all_it_can(
 }
 
 // The figures to publish, given those that there would be with no tolerance.
-pub fn apply(
+pub fn leave_trifles(
   history: History,
   fresh: [Figure],
   previous: Published,

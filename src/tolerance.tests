@@ -28,7 +28,7 @@ fn spending(
 ) -> List<Int> {
   history = history_of([fresh[..3].sum()], List.filled(fresh.size, (0, 0, 0)))
   previous = Published(figures_of(published))
-  figures = apply(history, figures_of(fresh), previous, Request { reopen }, tolerance)
+  figures = leave_trifles(history, figures_of(fresh), previous, Request { reopen }, tolerance)
   figures.map(figure => figure.spending)
 }
 

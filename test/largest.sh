@@ -1,8 +1,10 @@
 #!/bin/sh
-# Runs the longest history that the calendar allows, from 0000-01 to 9999-12, with the last quarter
-# unsurveyed. Then it checks the saved release against the totals, and the report against that.
+# Runs the longest history that the calendar allows, from 0000-01 to 9999-12, through each part of
+# the built program: the fit, the report and its revisions, final months and their corrections, the
+# guard on saving, reopening, the tolerance and the cautions.
 set -eu
 
+# The last quarter is left unsurveyed.
 awk 'BEGIN {
   srand(1)
   print "quarter,spending" > "quarters.csv"
@@ -24,10 +26,12 @@ awk 'BEGIN {
 "$PROGRAM" quarters.csv months.csv --rho 0 --save previous.csv > first.txt
 "$PROGRAM" quarters.csv months.csv --previous previous.csv --save release.csv > report.txt
 
+# The fit finds the rho that made the data.
 grep -q '^Method: Chow-Lin$' report.txt
 grep -Eq '^rho +0\.(79|80)' report.txt
 grep -q '^Months revised: .*, new: 0\.$' report.txt
 
+# The saved months add up to the totals, and just the last three are provisional.
 awk -F, 'BEGIN { print "quarter,spending" }
 $3 == "surveyed" {
   total += $2; month = substr($1, 6) + 0
@@ -40,6 +44,7 @@ cmp quarters.csv sums.csv
 # Prints the rows of the report's table with this title, without the commas in their numbers.
 table() { sed -n "/^$1/,/^\$/p" report.txt | grep '^[0-9]' | tr -d ,; }
 
+# The report shows the saved release, and every change from the previous one.
 {
   table 'Monthly spending' | awk '{ print $1 "," $2 ",surveyed,chow-lin" }'
   table 'Provisional figures' | awk '{ print $1 "," $2 "," $4 ",chow-lin" }'
