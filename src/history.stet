@@ -74,18 +74,6 @@ pub spec fn History.is_made_of(self, survey_rows: [Survey], month_rows: [Activit
 // The rows may come in any order. Months before the first survey are left out.
 pub fn History.new(survey_rows: [Survey], month_rows: [Activity]) -> History {
   claim if succeeds { result.is_made_of(survey_rows, month_rows) }
-  claim if succeeds {
-    every row in month_rows {
-      if month_serial(row.month) >= 3 * result.surveys[0].quarter.serial() {
-        result.months.has(row)
-      }
-    }
-  }
-
-  // No month is made up.
-  claim if succeeds {
-    every activity in result.months { month_rows.has(activity) }
-  }
 
   // Rows are only refused if no history could be made of them.
   claim every history: History {

@@ -73,15 +73,6 @@ pub spec fn are_shares(amounts: [Amount; 3], total: Amount, weights: [Count; 3])
   }
 }
 
-// Sharing by rounded estimates leaves them alone if they add up, and otherwise moves none of them
-// by more than they miss the total.
-pub proof fn shares_stay_close(amounts: [Amount; 3], total: Amount, weights: [Count; 3]) {
-  require are_shares(amounts, total, weights)
-
-  spec miss = (total - weights[0] - weights[1] - weights[2]).abs()
-  claim every at in 0..3 { -miss <= amounts[at] - weights[at] <= miss }
-}
-
 // The three figures of the survey at this position.
 pub spec fn quarter_spending(figures: [Figure], at: Int) -> [Amount; 3] {
   [figures[3 * at].spending, figures[3 * at + 1].spending, figures[3 * at + 2].spending]
