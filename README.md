@@ -1,249 +1,199 @@
 # Monthly Visitor Spending
 
-Turns quarterly visitor spending into monthly estimates by the Chow-Lin method, using air arrivals,
-cruise calls and hotel nights. It prints the fit, the monthly series, provisional figures for months
-after the last survey, and the revisions since the previous release. If the regression gives a
-negative month, it allocates in proportion to hotel nights instead, and says so at the top. Old
-quarters can be made final, so that later releases leave their months alone, and a tolerance
-can spare the other months a trifling revision.
+A tourism board surveys visitor spending once a quarter, but hoteliers want monthly figures. This
+command estimates them by the Chow-Lin method, which relates spending to air arrivals, cruise calls
+and hotel nights. Each quarter's months add up exactly to its total, and months after the last
+survey are provisional. If the regression gives a negative month, the command shares the totals in
+proportion to hotel nights instead, and says so.
 
-## Running it
-Build it with `stet release -o out/visitor-spending`, and try the made-up data in example/:
+## Running a quarter's release
+There are two CSV files to keep up to date. One has the surveys:
 
-    out/visitor-spending example/quarters.csv example/months.csv --previous example/previous.csv
+    quarter,spending
+    2022-Q1,60851923
 
-The two inputs are CSV with these columns, in any order. Each number is whole, not negative, and at
-most 9,223,372,036,854,775,807.
+The other has the monthly counts, which are called indicators:
 
-    quarter,spending          month,air_arrivals,cruise_calls,hotel_nights
-    2026-Q1,70127815          2026-01,21000,19,96000
+    month,air_arrivals,cruise_calls,hotel_nights
+    2022-01,16428,22,78360
+    2022-02,18505,18,90664
+    2022-03,17752,16,83331
 
-The quarters have to be consecutive. So do the months, which have to cover every quarter and may run
-on past the last. Leave a month out until all three of its indicators are in.
+Add the new survey and months. Then name the last release and the last quarter that you want to make
+final, and save under a new name. These commands build the program, and do that with made-up data:
 
-| Option | What it does |
-|-|-|
-| `--save FILE` | Writes this release as CSV: `month,spending,status,method`. It can't be an input, or a release whose final months would be lost or changed. |
-| `--previous FILE` | Keeps a saved release's final months, and lists the revisions since it. Only the first three columns are needed. |
-| `--final QUARTER` | Makes every quarter through this one final. It has to be a surveyed quarter. |
-| `--reopen QUARTER` | Works out this quarter and all later ones afresh, even if they were final. It needs `--previous`. |
-| `--tolerance N` | Leaves a month as published if it would move by N currency units or less, so long as its quarter still adds up. It needs `--previous`. |
-| `--rho R` | Fixes the unexplained part's correlation from month to month, from 0 to 0.999. Higher is smoother. By default it's estimated, by maximum likelihood. |
-
-An option that's given twice is refused, even with the same value. The exit code is 1 for bad data,
-2 for a wrong command line, an input that can't be read or a `--save` that would harm a file, and 3
-if output couldn't be written. NOTES.md has the finer rules.
-
-## A quarter's routine
-Add the new survey and the new months to the two inputs. Then run with the last release as
-`--previous`, name the last quarter that you want to settle, and save under a new name:
-
+    stet release -o out/visitor-spending
     out/visitor-spending example/quarters.csv example/months.csv \
       --previous example/previous.csv --final 2025-Q3 --save 2026-Q3.csv
 
-The report says, below the method:
+Here is part of the report:
 
+    Method: Chow-Lin
+    ...
     Final through 2025-Q3. Months carried over: 45, of which proportional: 0.
 
-Those months keep the figures that were last published, and are saved with the status `final`. Read
-the revisions, publish, and keep the saved file. Next quarter, run with `--previous 2026-Q3.csv
---final 2025-Q4`. Without `--final`, what was final stays final, and nothing more becomes so.
+    Monthly spending
+    Month      Spending  Quarter  Survey total
+    ...
+    2026-07  16,290,742
+    2026-08  16,178,839
+    2026-09  10,483,303  2026-Q3    42,952,884
 
-- **A second try needs a new name if it would undo a final month of the first,** even if that was
-  only a draft. That's so if you now give an earlier `--final` or none, reopen a final quarter, or
-  mend anything that moves a final month, such as a total. The run is refused with exit 2, and names
-  the month. If every final month stays as it was, the same name will do, unless it's an input.
-- A final quarter is carried over if the previous release has all three of its months as surveyed or
-  final. Otherwise, as when its survey is new, it becomes final at this run's figures.
-- If a carried quarter's total has changed, the new total is shared in proportion to its published
-  months, and the report has a "Corrected" line for it.
-- If an old closure keeps the series proportional, make it final. A negative estimate for a carried
-  month doesn't switch the method, so the months after it can be Chow-Lin's. Each saved row has its
-  own method, which is `unknown` if the previous release didn't give one that we know.
-- For an overhaul, `--reopen 2025-Q2` frees that quarter and all later ones. Add `--final` to settle
-  them again, at the new figures.
-- A run is refused if a final month that isn't reopened has lost its survey, or if the previous
-  release's final months aren't whole quarters, running unbroken from its first month.
+    Provisional figures
+    Month      Spending  Quarter  Status
+    2026-10  11,887,395  2026-Q4  provisional
+    2026-11  19,169,851  2026-Q4  provisional
 
-## Trifling revisions
-That run moves nine surveyed months by 0.03% or less. Add `--tolerance 5000`, and they're printed
-and saved as they were published. The report then ends:
+    Revisions since the previous release
+    Month      Previous         Now   Change  Percent  Status
+    ...
+    2026-06  13,553,813  13,549,611   -4,202   -0.03%  surveyed
+    2026-07  16,358,691  16,290,742  -67,949   -0.42%  surveyed, was provisional
+    2026-08  16,250,740  16,178,839  -71,901   -0.44%  surveyed, was provisional
+    Months revised: 56, unchanged: 0, new: 3.
 
-    Months revised: 47, unchanged: 9, new: 3.
-    Months left as published, within the tolerance of 5,000: 9.
+Each run fits the whole history again, so a new survey revises most months. But a final quarter is
+*carried over*, and keeps its published figures, if the previous release has all three of its months
+as surveyed or final. Otherwise it becomes final at this run's figures.
 
-- **A surveyed quarter still adds up to its total, so a month within the tolerance may be revised
-  after all.** Its months are only left if their changes cancel out. Usually that means that the
-  total is the same, and all three are within the tolerance. No other month takes up a difference,
-  and a correction to a final quarter is always made in full. Provisional months have no total, so
-  each is left or revised by itself.
-- A month that's left has the status and method that it would have had anyway. If its status
-  changed, it's listed with a change of 0. The fit and the choice of method aren't affected.
-- The tolerance doesn't apply to the quarter that `--reopen` names, or to any later month.
-- It isn't saved, so give it on each run. Each run compares its own new figure with the published
-  one, so small changes show once they add up to more than N, unless the month is carried over.
+Read the revisions, publish, and keep the saved file. Next quarter, run with `--previous 2026-Q3.csv
+--final 2025-Q4`. What was final stays final, even without `--final`.
 
-## Limits to know
-- **The saved release is the only record of what's final.** A run without `--previous`, or with an
-  older release, doesn't know of it.
-- **`--save` only guards the final months of the file that it replaces.** It can't tell a draft from
-  a published release.
-  - Forget `--previous` and save under a new name, and nothing warns that the final months are gone.
-  - A release's other months are replaced, and so is a release that has no final months.
-  - So is any file that `--previous` would refuse, even a release with one damaged row. A file that
-    can't be read is left alone, with exit 3.
-  - It can't guard against the shell's `>`, or another program that writes at the same moment.
-  - It doesn't know an input that comes through a pipe, so `cat a.csv | … --previous /dev/stdin
-    --save a.csv` replaces a.csv if its final months are kept. Run as root, it replaces a read-only
-    file too.
-  - A save that's interrupted leaves the release whole, but may leave a hidden file beside it.
-- Some damaged files are well formed, and are accepted with no warning:
-  - A file that was cut short inside its last number, so that 42952884 is read as 42952.
-  - A number split into a column with a heading that we don't use. `2026-Q3,42,952` under
-    `quarter,spending,note` is read as 42.
-  - A last month whose year is mistyped as one before the first survey. It gets no figure.
-  - A previous release that has lost its last rows. Those months count as new, and any whole final
-    quarters among them are no longer final. If it has lost its first quarters, they count as new
-    too, and take this run's figures even if they were final.
-  - Ditto marks (`"`) in a column of notes. CSV reads all that's between two of them as one note, so
-    the last rows of a file can go unread.
-- A mistyped total for a final quarter counts as a correction. Correcting it back may not restore
-  the months, since each correction is shared by the one before: after a total of 0, they're thirds.
-  No correction is too large to go through. So check every "Corrected" line, and if it's wrong, mend
-  the total and run again from the same `--previous`, under a new name.
-- A damaged final figure in the previous release counts as a correction too, and all three months of
-  its quarter move. If a "Corrected" line's old total was never a survey's, restore that release.
-- `--final` freezes the published figures, even if an indicator behind them has since been mended,
-  and nothing shows the difference. To settle the mended figures, `--reopen` that quarter as well.
-- `--reopen` takes any quarter, and the report doesn't name it. 2015-Q2, as a slip for 2025-Q2, frees
-  every final month, and 2052-Q2 frees none. Check the "Final through" line, and that it's there.
-- With fewer than five surveyed quarters, the figures are proportional. One negative month, even a
-  provisional one, makes all the months proportional that aren't carried over.
-- A closure only stops switching the method once it's carried over. If it's made final at this run's
-  figures, the next run can turn the other months Chow-Lin, and revise them with no new data.
-- Proportional allocation trusts even a handful of hotel nights. If a quarter has just one, its
-  month gets the whole total. And if any surveyed quarter had nights, a provisional month with none
-  is 0, whatever its arrivals.
-- Proportional provisional months are valued at the latest quarter's spending per hotel night. A
-  quarter is skipped if it had fewer nights than one of those months, as in a closure or a very
-  quiet low season. If every quarter is that quiet, the busiest is used, without saying so.
-- **The input can't show whether a wild provisional figure is a typo or true.** One that's more than
-  twice the largest surveyed month, or less than half the smallest, gets a line under its table:
+| Option | What it does |
+|-|-|
+| `--save FILE` | Writes the release as CSV, with the columns `month,spending,status,method`. |
+| `--previous FILE` | Keeps a saved release's final months, and lists the revisions since. Only its first three columns are needed. |
+| `--final QUARTER` | Makes this surveyed quarter and all earlier ones final. |
+| `--reopen QUARTER` | Works out this quarter and all later ones afresh. Add `--final` to make them final again. |
+| `--tolerance N` | Leaves a month as published if it would move by N currency units or less. In the example, 5000 would leave nine months. |
+| `--rho R` | Fixes how smoothly the unexplained spending is spread, from 0 to 0.999. By default it's estimated. |
 
-      Caution: 2026-11 is out of scale with the surveyed months (8,113,203 to 27,661,143).
+`--reopen` and `--tolerance` need `--previous`, and no option may be given twice. The exit code is 1
+for bad data, and 3 if output couldn't be written. It's 2 for a wrong command line, an input that
+can't be read, or a `--save` that would harm a file. NOTES.md has the finer rules.
 
-  Check that month's counts. Sparse but true ones can do it too, such as a history with one cruise
-  call, or a quarter with a handful of hotel nights.
-  - It's only a caution. The figure is printed and saved as it is, the exit code is 0, and the saved
-    file doesn't carry the line.
-  - A wrong figure inside those bounds gets none, whatever the season, and nor does a surveyed month.
-  - One extreme surveyed month widens the bounds. After a month of 0, nothing is too small.
-- **The input can't show that an indicator was worked out from another.** One is left out of the
-  regression if those before it explain all but 1/10,000 of how its quarterly sums vary, as when
-  hotel nights are arrivals times an average stay.
-  - A derived count is still kept if it's coarsely rounded, or the stay changes. In the example's
-    first six quarters, nights of arrivals × 4.4 to the nearest 5,000 move 2022-09 by 10%. Don't
-    give such counts: put 0 in every month.
-  - A true count is left out if it follows the others that closely, whatever its months show.
-  - Of two that agree, it's the later that goes, in the order air arrivals, cruise calls, hotel
-    nights. Proportional allocation follows hotel nights even if they'd be left out.
+## What to watch for
+### Preparing the inputs
+- Rows and columns may come in any order, but no quarter or month may be missing or repeated. The
+  months have to cover every survey. Leave a month out until all three of its counts are in.
+- Numbers have to be whole, from 0 to 9,223,372,036,854,775,807. Exponents aren't read, so 1e19 is
+  refused as not a whole number.
+- Some damage gets no warning. A file that's cut short inside its last number gives a smaller
+  number. `2026-Q3,42,952` under `quarter,spending,note` is read as 42. A last month whose year is
+  mistyped as one before the first survey gets no figure. Ditto marks (`"`) in a column of notes
+  hide the rows between them.
+- Don't work one indicator out from another, but put 0 in every month. The regression leaves an
+  indicator out if those before it (arrivals, then calls, then nights) explain all but 1/10,000 of
+  how its quarterly sums vary. That drops a true count that follows them so closely. It misses a
+  derived one that's coarsely rounded, or whose ratio changes, which can move a month by 10%.
 
-## Precision
-The quarters add up exactly at any size. But the regression uses floating point, so the months are
-within a unit of exact Chow-Lin only for quarterly totals up to about 10^12. Past that the error
-grows with the totals: we measured 1.1 units near 7 × 10^13, 13 near 7 × 10^15 and about 1,000 near
-7 × 10^17. The limit is the same if an indicator so nearly repeats another that it's only just kept.
-It's measured, not proved. A month that's left as published may be up to the tolerance further off.
+### Reading the figures
+- With under five surveyed quarters, or one negative month, even a provisional one, all the months
+  that aren't carried over are proportional. If an old closure causes that, make it final. It stops
+  switching the method once it's carried over, so the run after that can revise months with no new
+  data.
+- Proportional allocation trusts hotel nights even if there's only a handful, or the regression
+  would leave them out. A quarter's only night gets its whole total. If any surveyed quarter had
+  nights, a provisional month with none is 0.
+- Proportional provisional months use the spending per night of the latest quarter that had some
+  nights, and as many as each of those months. Failing that, they use the busiest quarter's, without
+  saying so.
+- A provisional month gets a caution if it's more than twice the largest surveyed month, or less
+  than half the smallest. Check its counts, since a typo and sparse but true data look alike. It's
+  still printed and saved, with exit code 0, and the saved file has no caution.
+- No other wrong month gets a caution, whatever the season. One extreme surveyed month widens the
+  bounds, and after a month of 0 nothing is too small.
+- The months are within a unit of exact Chow-Lin for quarterly totals up to about 10^12. We measured
+  errors of 13 units near 7 × 10^15, and about 1,000 near 7 × 10^17. The quarters always add up.
 
-## What's proved, and what's tested
+### Making quarters final
+- The saved release is the only record of what's final. Nothing warns you if you forget
+  `--previous`, or name an older release, and save under a new name.
+- If the previous release has lost rows from either end, those months count as new. They take this
+  run's figures even if they were final, and those lost from the end are no longer final.
+- A run is refused if a final month has lost its survey and isn't reopened. It's also refused if the
+  previous release's final months aren't whole quarters, unbroken from its first month.
+- If a carried quarter's total changes, by any amount, the new total is shared in proportion to its
+  published months, and the report has a "Corrected" line. Check each one, because a typo counts
+  too, and correcting it back may not restore the months (after a total of 0, they're thirds). Mend
+  the total, and run again from the same `--previous`. If the old total was never a survey's, the
+  previous release is damaged, so restore it.
+- `--final` silently keeps the published figures, even if an indicator has since been mended. To use
+  the mended one, `--reopen` that quarter as well.
+- `--reopen` takes any quarter, and the report doesn't name it. A slip in the year can free every
+  final month or none, so check the "Final through" line, and that it's there.
+
+### Using a tolerance
+- A surveyed quarter still has to add up, so its months are only left as published if their changes
+  cancel out. A correction is always made in full. Provisional months are judged one by one.
+- A month that's left is still listed, with a change of 0, if its status changed.
+- The tolerance doesn't apply in or after the quarter that `--reopen` names.
+- It isn't saved, so give it on each run. Small changes show once they add up to more than N, unless
+  the month is carried over.
+
+### Saving
+- `--save` won't replace an input, or lose or change a final month of the release that it replaces,
+  even if that's a draft. So a second try needs a new name if it gives an earlier `--final` or none,
+  reopens a final quarter, or mends something that moves a final month.
+- Nothing else in the file is spared. Any file that `--previous` would refuse is replaced, even a
+  release with one damaged row. So is a read-only file, if you're root. A file that can't be read
+  isn't replaced, and the exit code is 3.
+- It can't guard against the shell's `>`, or another program that writes at the same moment. Nor
+  does it recognize an input that comes through a pipe, as with `--previous /dev/stdin`.
+- An interrupted save leaves the release whole, but may leave a hidden file beside it.
+- Saving through a link to standard output that's redirected to a file works, but logs "A save was
+  denied". Plain `/dev/stdout` doesn't log it.
+
+## What's proved, and what's only tested
 The proofs start from the rows and options as they were read, and hold whatever the regression
-estimates. **Reading the input, the regression itself and laying out the tables are only tested.**
+estimates. These things are proved:
 
-Proved of every release:
-- It uses just the rows that were read. No total or month is made up, repeated or dropped, apart
-  from months before the first survey.
-- The three months of each surveyed quarter, final or not, add up exactly to its current total.
-- No month is negative.
-- Every month after the last survey is marked provisional, and no other is.
-- The method is proportional if there are under five quarters, or if the regression gives a negative
-  month (-0.5 or less) that isn't carried over. Otherwise it's Chow-Lin. Every month that isn't
-  carried over is labeled with that method.
-- The revisions list every month of the previous release that has gone, or whose figure or status
-  has changed, once and in order. They list no other, and the counts beside them are right.
+- **The figures.** A release uses just the rows that were read, apart from months before the first
+  survey. Each surveyed quarter adds up exactly, and no month is negative. Just the months after the
+  last survey are provisional.
+- **The method.** It's proportional just if there are under five quarters, or the estimate for a
+  month that isn't carried over is -0.5 or less. Each month that isn't carried over is labeled with
+  it.
+- **The shares,** for months that aren't carried over or left as published. To within a unit,
+  Chow-Lin shares a total by the rounded estimates. Proportional allocation shares it by hotel
+  nights, or failing those by arrivals, then cruise calls, and then evenly. A provisional Chow-Lin
+  month is its rounded estimate. If any surveyed quarter had nights, a proportional one is valued
+  per night as described above, and is never more than the largest total, unless it has more nights
+  than any quarter had.
+- **Final months.** Just the quarters that the options and the previous release call for are final,
+  or carried over. Unless it's reopened, a final month stays final, and keeps its figure unless its
+  quarter is corrected. Every carried month keeps its method, and has its published figure, or else
+  its share of a corrected total to within a unit.
+- **The tolerance.** A month has its new figure, or else its published one if that's within N and it
+  isn't reopened. As many months are left as the totals allow, and the report's count of them is
+  right. The statuses, the methods and the fit don't change.
+- **The revisions.** They list just the months that have gone, or whose figure or status has
+  changed, once and in order, with the right counts.
+- **The report.** A run that succeeds prints it once. It names the method, the reason for any
+  switch, the last final quarter and each corrected total. Before they're laid out, its tables have
+  a row with the right figures for each month and each revision. Just the right months get a
+  caution.
+- **Saving.** The text for the file has exactly the release's rows, and no other file is written.
+  Each save first checks that the file isn't an input, though it can't see one that's swapped in
+  just afterward. If an ordinary file holds a release, the save also checks that none of its final
+  months is undone. That check finds the first that would be, and none if there isn't one.
+- **What's accepted.** The checks on the rows refuse only what's missing or repeated, and the final
+  months described above. `--final` is only refused if its quarter isn't surveyed. No figure is too
+  large if each total times each count is below 9 × 10^18, and so is each estimate that's used.
 
-Proved of final months:
-- A final month of the previous release stays final unless it's reopened. It keeps its figure too,
-  unless its quarter's total has changed.
-- A quarter is final if `--final` covers it. It's also final if it isn't reopened, and it or a later
-  quarter was final in the previous release. No other is.
-- A final quarter is carried over exactly when it isn't reopened, and the previous release has all
-  three of its months as surveyed or final.
-- A carried month keeps its method and its figure. If its quarter's total has changed, the new total
-  is shared in proportion to the published months, to within a unit.
+These are only tested:
 
-Proved of `--tolerance N`:
-- No month is more than N from the figure that it would have had without the option. It has either
-  that figure or its published one.
-- No month is left as published in or after the reopened quarter.
-- Otherwise, every provisional month that's within N is left. In a surveyed quarter, as many are
-  left as can be with the quarter still adding up.
-- The statuses, the methods and the fit are the same as without the option.
+- The regression is compared with the textbook's formulas, in floating point and to 90 digits. Tests
+  also cover that it finishes, and its choice of rho and of indicators.
+- Reading the options and files, the refusals' messages and the exit codes are tested, as is that
+  the command refuses nothing else.
+- So are which month gets a leftover unit, which of two pairs the tolerance leaves, and provisional
+  months when no surveyed quarter had hotel nights.
+- The printed text is read back and checked, for generated releases and the longest possible
+  history. That covers the layout, the dates, the percentages and earlier statuses, the fit, the
+  month quoted for a switch, the counts of carried months and the old total in a "Corrected" line.
+- Tests show that a save reaches its file, all or nothing, that a refused run changes no file, and
+  that two runs at once can't undo each other's final months. Telling that a file is an ordinary
+  one, and that it's a release, is only tested too.
 
-Proved of the months that aren't carried over or left as published:
-- With Chow-Lin, a quarter's total is shared in proportion to the regression's rounded estimates, to
-  within a unit. A provisional month is its rounded estimate.
-- With proportional allocation, a quarter's total is shared by hotel nights, to within a unit. If it
-  had none, it's shared by air arrivals, or failing those by cruise calls, or else evenly.
-- A proportional provisional month is its hotel nights times one quarter's spending per night, if
-  any surveyed quarter had nights. That quarter is the latest that had some, and at least as many as
-  each provisional month. Failing that, it's the busiest.
-- Such a month is never more than the largest quarterly total, unless it has more nights than any
-  whole quarter had.
-
-Proved of what's printed and saved:
-- A run that succeeds prints its report once. The report begins with the method, and the reason for
-  any switch.
-- If any month is final, it names the last final quarter, and each corrected quarter with its new
-  total.
-- With `--tolerance`, and only then, it ends with N and the right count of months that were left.
-- Before they're laid out, the tables have a row for each month, with its figure and any provisional
-  mark. They have one for each revision too, with both figures and the change.
-- Straight under the provisional table, there's a caution for each provisional month that's more than
-  twice the largest surveyed or final month, or less than half the smallest, and for no other. They
-  come in month order, and quote those two figures.
-- The text prepared for `--save` has exactly the release's months, figures, statuses and methods.
-- No file is written but the one that `--save` names, and each run first checks that it isn't an
-  input. The check can't see an input that comes through a pipe, or a file that's swapped in just
-  afterward.
-- Before `--save` writes to an ordinary file, it reads it. If that's a release, the new one has each
-  of its final months as final, at the same figure. This is checked on every save, and the check
-  finds the first month that would be lost or changed, and none if there isn't one. Telling that a
-  file is ordinary, and that it's a release, is only tested.
-
-Proved of what's accepted:
-- Rows may come in any order, so long as none is missing or repeated. A previous release's final
-  months also have to be whole quarters, unbroken from its first month.
-- The rules for final quarters refuse only two more things: a `--final` quarter that isn't surveyed,
-  and a final month that has lost its survey and isn't reopened.
-- No figure is refused as too large if every total times every indicator is below 9 × 10^18, and so
-  is the estimate for every month that isn't carried over.
-
-Only tested:
-- That the regression is Chow-Lin's, and always finishes. It's compared with the textbook's matrix
-  formulas on generated data, both in floating point and to 90 digits. The choice of rho and of
-  indicators is tested too, including indicators that are derived or just on the limit.
-- Reading the command line and the files, refusing malformed ones and repeated options, the exit
-  codes, the reason and the month that a refusal gives, and that the command refuses nothing else.
-- Which month gets a unit that's left over, and proportional provisional months if no surveyed
-  quarter had hotel nights.
-- The counts of carried months, and the old total in a "Corrected" line. Generated series of
-  releases are compared with a plain model of the rules for final months.
-- Which pair of months the tolerance leaves, if two pairs would do. Generated releases are run with
-  and without the option, and compared with a plain model.
-- Laying out the tables, spelling months and quarters, the percentages and earlier statuses in the
-  revisions, the month and amount quoted for a switch, and the description of the fit. Generated
-  releases are run through the whole command, and the rules are checked on the text that it prints
-  and saves. So is the longest possible history.
-- That the text for `--save` reaches its file, all or nothing, that a refused run changes no file,
-  and that two runs at once can't undo each other's final months. Generated series of saves to one
-  file are compared with a plain model.
+To run the proofs and the tests, use `stet prove --thorough` and `stet test --thorough --scripts`.
