@@ -72,8 +72,9 @@ test "the largest numbers don't overflow" {
   expect spending([most], [(0, 0, 1), (0, 0, 0), (0, 0, 0), (0, 0, 2)]) fails TooLarge { .. }
 }
 
-// NOTES.md's rule for a provisional month. The claims leave out a history with no hotel nights.
-fn later_by_the_notes(totals: [Amount], counts: [Counts], month: Counts) -> Int {
+// The rule for a provisional month, from README.md and NOTES.md. The claims leave out a history
+// with no hotel nights.
+fn later_by_the_rule(totals: [Amount], counts: [Counts], month: Counts) -> Int {
   for choice in 0..3 {
     of_month = [month.2, month.0, month.1][choice]
     column = counts.map(((arrivals, calls, nights)) => [nights, arrivals, calls][choice])
@@ -88,7 +89,7 @@ fn later_by_the_notes(totals: [Amount], counts: [Counts], month: Counts) -> Int 
   totals[totals.size - 1] / 3
 }
 
-test "whichever quarters were closed, a later month has the rate that the notes give" {
+test "whichever quarters were closed, a later month has the documented rate" {
   totals: List<Amount> = [1001, 703, 500]
   var counts = List<Counts>()
   for quarter in 0..3 {
@@ -97,12 +98,12 @@ test "whichever quarters were closed, a later month has the rate that the notes 
   }
 
   month: Counts = (3, 11, 17)
-  expect spending(totals, counts + [month])[9] == later_by_the_notes(totals, counts, month)
+  expect spending(totals, counts + [month])[9] == later_by_the_rule(totals, counts, month)
 }
 
 type Small = Int where 0 <= it <= 4
 
-test "a later month has the rate that the notes give, for any counts of one indicator" (
+test "a later month has the documented rate, for any counts of one indicator" (
   quarters: [Small; 4],
   later: Small,
 ) {
@@ -114,7 +115,7 @@ test "a later month has the rate that the notes give, for any counts of one indi
   }
 
   month: Counts = (later, later, later)
-  expect spending(totals, counts + [month])[12] == later_by_the_notes(totals, counts, month)
+  expect spending(totals, counts + [month])[12] == later_by_the_rule(totals, counts, month)
 }
 
 // A hurricane shuts the hotels in July, and they reopen in October. The quarter before had 243.62
